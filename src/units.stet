@@ -1,0 +1,100 @@
+// Splits a word into its indivisible units: visible characters, percent escapes and HTML entities.
+
+import html
+import unicode
+import ./escapes { Escape }
+
+// Stands for a byte of a percent-encoded character beyond ASCII, which is most often a letter.
+const encoded_letter: Char = 'ª'
+
+pub data Unit {
+  // The offsets of its bytes in the word.
+  start: Size,
+  end: Size,
+  // The visible characters that it's written with, so 3 for "%2F".
+  length: Size,
+  // What it reads as from the left and from the right, so '/' for "%2F". Accents are left out.
+  first: Char,
+  last: Char,
+  // True for the later bytes of a percent-encoded character, such as the "%A9" of "%C3%A9".
+  is_continuation: Bool = false,
+}
+
+// Returns units that cover the word, in order.
+pub fn split(word: Str) -> List<Unit> {
+  units = split_as_written(word)
+  if word.has('&') { join_as_decoded(word, units) } else { units }
+}
+
+// Cuts the word at each boundary between visible characters that isn't inside an escape.
+fn split_as_written(word: Str) -> List<Unit> {
+  var units = List<Unit>(), start = 0, escape_end = 0
+  for character in unicode.graphemes(word) {
+    end = start + character.size
+    if start >= escape_end { units.push(unit_at(word, start)) }
+    edit unit = units[units.size - 1]
+    unit.end = end
+    unit.length += 1
+
+    // An escape can start inside a visible character, after a prefix such as U+0600.
+    for at in start..end {
+      if word[at] is '%' | '&' and escapes.at_start(word[at..]) is some(escape) {
+        escape_end = at + escape.size()
+      }
+    }
+
+    start = end
+  }
+
+  units
+}
+
+// Returns an empty unit that reads as the character or the escape at `start`.
+fn unit_at(word: Str, start: Size) -> Unit {
+  rest = word[start..]
+  escape = escapes.at_start(rest)
+  (first, last) = match escape {
+    none => twice(first_char(rest))
+    some(:percent(byte)) => twice(if byte < 0x80 { Char(byte) } else { encoded_letter })
+    some(:entity(size)) => twice(first_char(html.unescape(rest[..size])))
+    // This is far more often the start of a parameter, as in "&region=", so it reads as written.
+    some(:bare_name(size)) => (Char('&'), Char(rest[size - 1]))
+  }
+
+  is_continuation = escape is some(:percent(0x80..=0xbf))
+  Unit { start, end: start, length: 0, first, last, is_continuation }
+}
+
+fn twice(char: Char) -> (Char, Char) { (char, char) }
+
+fn first_char(text: Str) -> Char {
+  var rest = text
+  rest.next_char() else panic("neither a unit nor what an entity stands for is empty")
+}
+
+// Joins the units that make one visible character once entities are decoded, such as "e&#x301;".
+fn join_as_decoded(word: Str, units: [Unit]) -> List<Unit> {
+  var decoded = "", decoded_starts = List<Size>()
+  for unit in units {
+    decoded_starts.push(decoded.size)
+    written = word[unit.start..unit.end]
+    if written.has('&') { decoded.add(html.unescape(written)) } else { decoded.add(written) }
+  }
+
+  var joined = List<Unit>(), characters = unicode.graphemes(decoded), boundary = 0
+  for at, unit in units {
+    while boundary < decoded_starts[at] and characters.next() is some(character) {
+      boundary += character.size
+    }
+
+    if boundary == decoded_starts[at] {
+      joined.push(unit)
+    } else {
+      edit previous = joined[joined.size - 1]
+      previous.end = unit.end
+      previous.length += unit.length
+    }
+  }
+
+  joined
+}

@@ -1,0 +1,58 @@
+// Writes the word with a space between its units.
+fn spaced(word: Str) -> Text {
+  split(word).map(unit => word[unit.start..unit.end]).join(" ")
+}
+
+test spaced {
+  ""                 => ""
+  "a%20b%2"          => "a %20 b % 2"
+  "%%41%C3%A9"       => "% %41 %C3 %A9"
+  "R&amp;D&x;"       => "R &amp; D & x ;"
+  "&#47;&#47x&nbspy" => "&#47; &#47 x &nbsp y"
+  "&fjlig;ord"       => "&fjlig; o r d"
+}
+
+test "a visible character is one unit" {
+  character = each(
+    "e\u{301}\u{323}",
+    "👨‍👩‍👧",
+    "👍🏽",
+    "🇫🇷",
+    "1\u{fe0f}\u{20e3}",
+    "\u{1112}\u{1161}\u{11ab}",
+    "क्षि",
+  )
+  expect spaced("{character}{character}") == "{character} {character}"
+  expect split(character)[0].length == 1
+}
+
+test "a visible character that's written with entities is one unit" {
+  character = each(
+    "e&#x301;",
+    "&eacute;&#803;",
+    "&#x1F468;&zwj;&#x1F469;",
+    "&#x1F1EB;&#x1F1F7;",
+    "👍&#x1F3FD;",
+  )
+  expect spaced("{character}{character}") == "{character} {character}"
+}
+
+test "an escape that overlaps a visible character is joined to it" {
+  expect spaced("a%41\u{301}b") == "a %41\u{301} b"
+  expect spaced("a&lt;\u{301}b") == "a &lt;\u{301} b"
+  expect spaced("a\u{600}%41b") == "a \u{600}%41 b"
+  expect spaced("a\u{600}&lt;b") == "a \u{600}&lt; b"
+}
+
+test "an escape is as long as it's written, and reads as what it stands for" {
+  units = split("%2F&amp;e&#x301;&reg")
+  expect units.map(unit => unit.length) == [3, 5, 8, 4]
+  expect Text.from_chars(units.map(unit => unit.first)) == "/&e&"
+  expect Text.from_chars(units.map(unit => unit.last)) == "/&eg"
+  expect split("%41%C3%A9").map(unit => unit.is_continuation) == [false, false, true]
+}
+
+test "the units cover any word" (word: Text) {
+  expect split(word).map(unit => word[unit.start..unit.end]).join("") == word
+  expect split(word).all(unit => unit.start < unit.end and unit.length > 0)
+}
