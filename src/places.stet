@@ -1,0 +1,162 @@
+// Scores the places where a run could break.
+
+import unicode
+import ./kinds { Kind }
+import ./units { Unit }
+
+// What a break costs, by its place and the kind of token. A break inside a word costs more than
+// any two of the rows above it, so a word that fits stays whole unless that strands punctuation.
+// A last resort costs more than any two others, so it's only taken if there's no other way.
+table Place        | web_address: u16 | email_address: u16 | path: u16 | identifier: u16 | other: u16 {
+  after_slash      | 2                | 6                  | 2         | 6               | 6
+  before_query     | 2                | 4                  | 12        | 12              | 12
+  before_at        | 6                | 2                  | 12        | 6               | 6
+  before_dot       | 8                | 6                  | 10        | 2               | 10
+  after_separator  | 10               | 8                  | 10        | 2               | 4
+  after_underscore | 12               | 10                 | 6         | 4               | 6
+  // In an address, a hyphen at the end of a line looks as if the wrapper had added it.
+  after_hyphen     | 20               | 20                 | 8         | 4               | 4
+  between_words    | 16               | 16                 | 14        | 6               | 10
+  beside_number    | 30               | 30                 | 30        | 20              | 30
+  wrong_side       | 40               | 40                 | 40        | 40              | 40
+  inside_word      | 100              | 100                | 100       | 100             | 100
+  stranding_letter | 120              | 120                | 120       | 120             | 120
+  stranding_mark   | 150              | 150                | 150       | 150             | 150
+  last_resort      | 1000             | 1000               | 1000      | 1000            | 1000
+}
+
+fn Place.cost(self, kind: Kind) -> u16 {
+  match kind {
+    :web_address => @web_address
+    :email_address => @email_address
+    :path => @path
+    :identifier => @identifier
+    :other => @other
+  }
+}
+
+// Returns the cost of a break before each unit, and then at the end. The two ends cost nothing.
+pub fn costs(run: [Unit], kind: Kind) -> List<u16> {
+  require run.size > 0
+
+  // A break outside these would leave only punctuation on one side of it.
+  first = run.find_where(unit => class_of(unit.first).is_content()) else 0
+  last = run.find_last_where(unit => class_of(unit.last).is_content()) else run.size
+
+  var scored: List<u16> = [0]
+  for at in 1..run.size {
+    place = place_before(run, at)
+    strands_marks = (at <= first or at > last) and place is not :last_resort
+    scored.push((if strands_marks { Place.stranding_mark } else { place }).cost(kind))
+  }
+
+  scored.push(0)
+  scored
+}
+
+fn place_before(run: [Unit], at: Int) -> Place {
+  if run[at].is_continuation { return :last_resort }
+  left = class_of(run[at - 1].last)
+  right = class_of(run[at].first)
+
+  // This keeps "//", "::", "__" and "://" together.
+  is_doubled = not left.is_content() and left is not :glue and run[at - 1].last == run[at].first
+  if is_doubled or (run[at - 1].last == ':' and right is :slash) { return :stranding_mark }
+
+  place = place_between(left, right)
+  if place is not :inside_word { return place }
+
+  // An acronym ends in "XML|Parser", but not in "UR|Ls" or "I|Pv6".
+  if left is :upper and right is :upper and is_lower_at(run, at + 1) and is_lower_at(run, at + 2) {
+    return :between_words
+  }
+
+  // A unit such as "&times" has more letters before its last one.
+  is_after_first_letter = run[at - 1].first == run[at - 1].last
+    and (not is_content_at(run, at - 2) or (left is :upper and right is :lower))
+  if is_after_first_letter or not is_content_at(run, at + 1) {
+    :stranding_letter
+  } else {
+    :inside_word
+  }
+}
+
+fn is_lower_at(run: [Unit], at: Int) -> Bool {
+  run.get(at) is some(unit) and class_of(unit.first) is :lower
+}
+
+fn is_content_at(run: [Unit], at: Int) -> Bool {
+  run.get(at) is some(unit) and class_of(unit.last).is_content()
+}
+
+// The first row that matches wins.
+table place_between(left: Class, right: Class) -> Place {
+  :glue                  | _                      => :last_resort
+  _                      | :glue                  => :last_resort
+  :opening               | _                      => :stranding_mark
+  _                      | :closing               => :stranding_mark
+  :slash                 | _                      => :after_slash
+  _                      | :query                 => :before_query
+  _                      | :at                    => :before_at
+  _                      | :dot                   => :before_dot
+  _                      | :slash or :separator   => :wrong_side
+  :separator or :closing | _                      => :after_separator
+  _                      | :opening               => :after_separator
+  :underscore            | _                      => :after_underscore
+  :hyphen                | _                      => :after_hyphen
+  :query or :at or :dot  | _                      => :wrong_side
+  _                      | :underscore or :hyphen => :wrong_side
+  :lower or :digit       | :upper                 => :between_words
+  :digit                 | :digit                 => :inside_word
+  :digit                 | _                      => :beside_number
+  _                      | :digit                 => :beside_number
+  _                      | _                      => :inside_word
+}
+
+// `caseless` has the other letters, and symbols such as emoji. `glue` asks not to be broken at.
+type Class =
+  | lower
+  | upper
+  | caseless
+  | digit
+  | slash
+  | query
+  | at
+  | dot
+  | underscore
+  | hyphen
+  | separator
+  | opening
+  | closing
+  | glue
+
+fn Class.is_content(self) -> Bool { self is :lower | :upper | :caseless | :digit }
+
+fn class_of(char: Char) -> Class {
+  match char {
+    'a'..='z' => :lower
+    'A'..='Z' => :upper
+    '0'..='9' => :digit
+    '/' | '\\' => :slash
+    '?' | '&' | '#' => :query
+    '@' => :at
+    '.' => :dot
+    '<' => :opening
+    '>' => :closing
+    '\'' | '’' => :caseless  // An apostrophe is part of its word.
+    '\u{a0}' | '\u{2007}' | '\u{2011}' | '\u{202f}' | '\u{2060}' | '\u{feff}' => :glue
+    else => class_of_category(unicode.category(char))
+  }
+}
+
+table class_of_category(category: unicode.Category) -> Class {
+  :lowercase_letter                         => :lower
+  :uppercase_letter or :titlecase_letter    => :upper
+  :decimal_number                           => :digit
+  :connector_punctuation                    => :underscore
+  :dash_punctuation                         => :hyphen
+  :open_punctuation or :initial_punctuation => :opening
+  :close_punctuation or :final_punctuation  => :closing
+  :other_punctuation or :math_symbol or :space_separator => :separator
+  else                                      => :caseless
+}
