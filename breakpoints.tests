@@ -1,0 +1,91 @@
+// Marks the text again, where it's given with a "|" at each expected break.
+fn remarked(expected: Str, limit: Int) -> Text { mark(expected.replace("|", ""), limit, "|") }
+
+test "each kind of token breaks where it reads best" {
+  (expected, limit) = each(
+    ("https://example.com/|docs/guide/intro.html", 24),
+    ("https://example.com/search|?query=cats&page=2", 28),
+    ("https://downloads|.example.com/|latest", 18),
+    ("(https://example.com/|a-long-name).", 24),
+    ("ann.lee|@mail.example.com", 18),
+    ("/usr/local/|share/fonts", 12),
+    ("photos/summer_|trip_2026.jpeg", 16),
+    (`C:\Users\ann\|Documents`, 16),
+    ("Abstract|Singleton|ProxyFactory|Bean", 12),
+    ("parseXML|HttpRequest", 11),
+    ("MAX_RETRY_|COUNT", 12),
+    ("std::chrono::|steady_clock", 20),
+    ("java.util|.concurrent|.HashMap", 16),
+    ("red,green,|blue", 12),
+    ("Donaudampf|schifffah|rt", 10),
+    ("这是一个|句子。", 6),
+  )
+
+  expect remarked(expected, limit) == expected
+}
+
+test "the kind of token decides between the same two places" {
+  expect mark("my_notes.txt", 10, "|") == "my_notes|.txt"
+  expect mark("/my_notes.txt", 10, "|") == "/my_|notes.txt"
+}
+
+test "a word that fits is untouched" {
+  text = each(
+    "",
+    " \n",
+    "a/b/c  d.e.f\r\n",
+    "a/b/c\u{3000}d/e/f\u{200b}g/h/i",
+    "é́é́/é́é́",
+    "%20/a",
+    "&amp;",
+  )
+  expect mark(text, 5, "|") == text
+  expect mark("a/very/long/path", Int.max_value(), "|") == "a/very/long/path"
+}
+
+test "only a single unit can be longer than the limit" {
+  expect mark("a%20b&amp;c", 2, "|") == "a|%20|b|&amp;|c"
+  expect mark("&hellip;", 2, "|") == "&hellip;"
+  expect mark("👨‍👩‍👧🇫🇷🇩🇪e\u{301}", 1, "|") == "👨‍👩‍👧|🇫🇷|🇩🇪|e\u{301}"
+  expect mark("&madeupname;", 6, "|") == "&madeu|pname;"
+}
+
+test "a percent-encoded character stays whole if it fits" {
+  expect mark("%E6%97%A5%E6%9C%AC", 15, "|") == "%E6%97%A5|%E6%9C%AC"
+  expect mark("%E6%97%A5", 6, "|") == "%E6%97|%A5"
+}
+
+test "a no-break space doesn't end a run, and is only broken at as a last resort" {
+  expect mark("abcd\u{a0}efgh", 5, "|") == "ab|cd\u{a0}ef|gh"
+  expect mark("a\u{a0}b", 2, "|") == "a\u{a0}|b"
+}
+
+test "the marker is the caller's" {
+  expect mark("see /usr/local/share/fonts", 12, "<wbr>") == "see /usr/local/<wbr>share/fonts"
+  expect mark("ab/cd", 3, zero_width_space) == "ab/\u{200b}cd"
+}
+
+test "offsets count the bytes of the whole text" {
+  expect break_offsets("é é/b x c/d", 2, "|") == [6, 12]
+}
+
+test "a limit below one and an empty marker are refused" {
+  expect mark("a", each(0, -1, Int.min_value()), "|") fails :limit_below_one
+  expect mark("a", 1, "") fails :empty_marker
+  expect "{Problem.limit_below_one}" == "the longest run has to be at least 1"
+  expect "{Problem.empty_marker}" == "the break marker can't be empty"
+}
+
+test "a marker that's already there counts as a break, and isn't split" {
+  marker = each("|", "<wbr>", "<wbr />", "&shy;", "&#8203;", "\u{ad}", "\n", " -", zero_width_space)
+  expect mark("abc{marker}de/fg{marker}{marker}hij", 3, marker)
+    == "abc{marker}de/{marker}fg{marker}{marker}hij"
+  expect mark("{marker}abc{marker}", 3, marker) == "{marker}abc{marker}"
+  expect break_offsets("abc{marker}de/fg", 3, marker) == [6 + marker.size]
+}
+
+test "part of a unit isn't taken for a marker" {
+  expect mark("&amp;", 1, each("&", "a", "m", ";")) == "&amp;"
+  expect mark("ab%20cd", 5, "2") == "ab%202cd"
+  expect mark("👨‍👩‍👧", 1, "👨") == "👨‍👩‍👧"
+}
