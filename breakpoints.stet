@@ -11,6 +11,7 @@ pub module
 import ./src/cheapest
 import ./src/kinds
 import ./src/places
+import ./src/runs
 import ./src/splice
 import ./src/units { Unit }
 import ./src/words
@@ -46,37 +47,14 @@ export fn break_offsets(text: Str, limit: Int, marker: Str) -> List<Size> fails 
   // A visible character takes at least a byte, so most words are ruled out by their size alone.
   var offsets = List<Size>(), from = 0
   while words.next_longer_than(text, from, limit, marker) is some(word) {
-    for offset in offsets_in_word(text[word.start..word.end], limit, marker) {
-      offsets.push(word.start + offset)
+    for run in runs.of_word(text[word.start..word.end], marker) {
+      for at in breaks_in(run, limit) { offsets.push(word.start + run[at].start) }
     }
 
     from = word.end
   }
 
   offsets
-}
-
-// A word is one run, unless it already has markers.
-fn offsets_in_word(word: Str, limit: Int, marker: Str) -> List<Size> {
-  all = units.split(word)
-  var offsets = List<Size>(), start = 0
-  while start < all.size {
-    var end = start
-    while end < all.size and marker_units(word, all[end..], marker) == 0 { end += 1 }
-    run = all[start..end]
-    for at in breaks_in(run, limit) { offsets.push(run[at].start) }
-    start = end + marker_units(word, all[end..], marker)
-  }
-
-  offsets
-}
-
-// Returns how many whole units a marker covers at the start of `rest`, or 0 if there's none there.
-// So the ";" of "&amp;" is never taken for a marker.
-fn marker_units(word: Str, rest: [Unit], marker: Str) -> Size {
-  first = rest.first() else return 0
-  if not word[first.start..].starts_with(marker) { return 0 }
-  rest.find_where(unit => unit.end > first.start + marker.size) else rest.size
 }
 
 // Returns the indexes of the units that get a marker before them.

@@ -89,3 +89,8 @@ test "part of a unit isn't taken for a marker" {
   expect mark("ab%20cd", 5, "2") == "ab%202cd"
   expect mark("👨‍👩‍👧", 1, "👨") == "👨‍👩‍👧"
 }
+
+test "a marker that shares a visible character with its neighbor isn't split" {
+  expect mark("\u{600}<wbr>\u{ad}", 1, "<wbr>") == "\u{600}<wbr>\u{ad}"
+  expect mark("\u{ad}<wbr>&#x301;a", 8, "<wbr>") == "\u{ad}<wbr>&#x301;a"
+}

@@ -1,0 +1,112 @@
+// Checks the rules in NOTES.md on awkward texts, using none of the package's own helpers.
+
+import breakpoints
+import html
+import random
+import unicode
+
+// These join up into whole and broken escapes, entities, flags, emoji and syllables.
+const ascii_fragments =
+  "a word Name 7 41 / :// . @ _ - ( ) = ? % %2 %20 %C3 %A9 & &# x ; amp &not in;"
+
+const entities = "&amp; &#47; &#x301; &zwj; &#x1F469; &#x1F1EB; &fjlig;"
+
+const other_fragments =
+  "é 日 👩 🏽 🇫 क \u{94d} \u{301} \u{200d} \u{600} \u{ad} \u{a0} \u{1112} \u{1161}"
+
+const gaps = " \r\n\u{200b}\u{3000}"
+
+type Limit = Int where 1 <= it <= 14
+
+fn awkward_text(seed: u64) -> Text {
+  pieces = "{ascii_fragments} {entities} {other_fragments}"
+  fragments = pieces.split(' ').list() + [" ", "\r\n", "\u{200b}", "\u{3000}"]
+  var rng = random.new(seed), text = ""
+  for _ in 0..rng.below(30) { text.add(fragments[rng.below(fragments.size)]) }
+  text
+}
+
+fn is_between_characters(text: Str, at: Int) -> Bool { unicode.grapheme_start(text, at) == at }
+
+fn may_break(text: Str, at: Int) -> Bool {
+  if not is_between_characters(text, at) { return false }
+  for start in max(0, at - 2)..at {
+    is_escape =
+      text[start] == '%' and text.slice(start + 1, start + 3)?.parse_digits(16) is not none
+    if is_escape { return false }
+  }
+
+  // A browser shows the same thing with a break here, and the break is between its characters.
+  left = html.unescape(text[..at])
+  shown = html.unescape(text)
+  left + html.unescape(text[at..]) == shown and is_between_characters(shown, left.size)
+}
+
+// Returns the start and end of each run, where `breaks` end runs just as gaps do.
+fn runs(text: Str, breaks: [Size]) -> List<(Int, Int)> {
+  var found = List<(Int, Int)>(), start = 0, at = 0
+  for char in text.chars {
+    if breaks.has(at) {
+      found.push((start, at))
+      start = at
+    }
+
+    if gaps.chars.any(gap => gap == char) {
+      found.push((start, at))
+      start = at + char.utf8_size()
+    }
+
+    at += char.utf8_size()
+  }
+
+  found + [(start, at)]
+}
+
+fn check_rules(text: Str, limit: Int, marker: Str) {
+  offsets = breakpoints.break_offsets(text, limit, marker)
+  for at in offsets { expect may_break(text, at) }
+
+  for (start, end) in runs(text, offsets) {
+    if unicode.grapheme_count(text[start..end]) <= limit { continue }
+    for at in start + 1..end { expect not may_break(text, at) }
+  }
+
+  for (start, end) in runs(text, []) {
+    expect not offsets.has(start) and not offsets.has(end)
+    if unicode.grapheme_count(text[start..end]) <= limit {
+      expect not offsets.any(at => start < at < end)
+    }
+  }
+
+  expect breakpoints.mark(text, limit, marker).replace(marker, "") == text.replace(marker, "")
+}
+
+test "the rules hold on awkward text" (seed: u64, limit: Limit) {
+  check_rules(awkward_text(seed), limit, each("<wbr>", breakpoints.zero_width_space))
+}
+
+test "the rules hold on every three fragments that can interact" {
+  tricky = "%,41,&,&#,amp,;,&#x301;,\u{301},\u{600},🇫,&#x1F1EB;, ".split(',').list()
+  for a in tricky {
+    for b in tricky {
+      for c in tricky { check_rules("{a}{b}{c}", 1, "<wbr>") }
+    }
+  }
+}
+
+test "marking twice adds nothing" (seed: u64, limit: Limit) {
+  marker = each("<wbr>", breakpoints.zero_width_space)
+  once = breakpoints.mark(awkward_text(seed), limit, marker)
+  expect breakpoints.mark(once, limit, marker) == once
+}
+
+test "the offsets restore any text, with any marker" (text: Text, limit: Limit, marker: Text) {
+  if marker.is_empty() { return }
+  var restored = breakpoints.mark(text, limit, marker)
+  for at in breakpoints.break_offsets(text, limit, marker) {
+    expect restored[at..].starts_with(marker)
+    restored.replace_range(at, at + marker.size, "")
+  }
+
+  expect restored == text
+}
