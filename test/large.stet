@@ -1,0 +1,37 @@
+// Marks a few megabytes of each awkward shape. Anything worse than linear time would never finish.
+
+import breakpoints
+
+const size = 2_000_000
+
+fn check(name: Str, text: Str, limit: Int) {
+  start = Clock.monotonic()
+  marked = breakpoints.mark(text, limit, "<wbr>")
+  Console.print("{name}, limit {limit}: {Clock.monotonic() - start}")
+  if marked.replace("<wbr>", "") != text.replace("<wbr>", "") { panic("the text changed") }
+}
+
+fn main() {
+  shapes = [
+    ("prose", "the quick brown fox jumps over "),
+    ("addresses", "https://example.com/docs/getting-started?a=1&amp;b=%C3%A9 "),
+    ("one word", "a"),
+    ("one path", "usr/"),
+    ("ampersands", "&a"),
+    ("brackets", "("),
+    ("flags", "🇫"),
+    ("accents", "\u{301}"),
+    ("encoded accents", "&#x301;"),
+    ("markers", "ab<wbr>"),
+  ]
+
+  for (name, piece) in shapes {
+    text = piece.repeat(size / piece.size)
+    for limit in [20, size / 10] { check(name, text, limit) }
+  }
+
+  word = "a".repeat(size)
+  if breakpoints.break_offsets(word, 20, "|").size != size / 20 - 1 {
+    panic("wrong number of breaks")
+  }
+}
