@@ -59,9 +59,30 @@ export fn break_offsets(text: Str, limit: Int, marker: Str) -> List<Size> fails 
 
 // Returns the indexes of the units that get a marker before them.
 fn breaks_in(run: [Unit], limit: Int) -> List<Size> {
-  var columns: List<Size> = [0]
-  for at, unit in run { columns.push(columns[at] + unit.length) }
+  proved require limit >= 1
+  claim if run.sum(unit => unit.length) <= limit { result.is_empty() }
+  claim every at in result { 0 < at < run.size }
+  claim run.is_empty() or cheapest.is_allowed(columns_of(run), limit, result, run.size)
+
+  columns = columns_of(run)
   if columns[run.size] <= limit { return [] }
 
   cheapest.breaks(columns, places.costs(run, kinds.of_run(run)), limit)
+}
+
+// Returns the length of the run before each unit, and then its whole length.
+fn columns_of(run: [Unit]) -> List<Size> {
+  claim result.size == run.size + 1
+  claim every at in 0..=run.size { result[at] == run[..at].sum(unit => unit.length) }
+  claim cheapest.never_falls(result)
+
+  var columns: List<Size> = [0]
+  for at, unit in run {
+    invariant columns.size == at + 1 and cheapest.never_falls(columns)
+    invariant every done in 0..=at { columns[done] == run[..done].sum(each => each.length) }
+
+    columns.push(columns[at] + unit.length)
+  }
+
+  columns
 }

@@ -3,41 +3,129 @@
 // A run of n units has n + 1 positions, from 0 at its start to n at its end. `columns[i]` is the
 // length of the run up to position i, and `costs[i]` is the cost of a break there.
 
+part proofs/cheapest
+
+pub spec fn never_falls(columns: [Size]) -> Bool {
+  every i in 0..columns.size {
+    every j in i..columns.size { columns[i] <= columns[j] }
+  }
+}
+
+// Whether the piece between two positions is within the limit, or is a single unit.
+pub spec fn fits(columns: [Size], limit: Int, start: Int, end: Int) -> Bool {
+  0 <= start < end < columns.size and (end == start + 1 or columns[end] - columns[start] <= limit)
+}
+
+// Whether every piece fits, when the run is broken at `chosen` and stops at `end`.
+pub spec fn is_allowed(columns: [Size], limit: Int, chosen: [Size], end: Int) -> Bool {
+  last = chosen.last() else return fits(columns, limit, 0, end)
+  fits(columns, limit, last, end) and is_allowed(columns, limit, chosen[..chosen.size - 1], last)
+}
+
+pub spec fn total_cost(costs: [u16], chosen: [Size]) -> Int {
+  chosen.sum(at => Int(costs.get(at) else 0))
+}
+
 // Returns the positions to break at, in order, so that each piece is within the limit or is a
 // single unit. Among equally cheap sets, it takes the one whose last break is latest, and so on
 // backward. It takes linear time, whatever the limit.
 pub fn breaks(columns: [Size], costs: [u16], limit: Int) -> List<Size> {
   require columns.size == costs.size, columns.size >= 2
+  proved require never_falls(columns)
+  spec end = columns.size - 1
 
-  starts = piece_starts(columns, costs, limit)
+  claim every at in result { 0 < at < end }
+  claim is_allowed(columns, limit, result, end)
+  claim every other: List<Size> {
+    if is_allowed(columns, limit, other, end) {
+      total_cost(costs, result) <= total_cost(costs, other)
+    }
+  }
+
+  Routes { starts, totals } = cheapest_routes(columns, costs, limit)
   var chosen = List<Size>(), at = starts[columns.size - 1]
   while at > 0 {
+    decreases at
+    invariant at < end
+    invariant every each in chosen { 0 < each < end }
+    invariant route(starts, end)
+      == route(starts, at) + (if at > 0 { [at] } else { [] }) + chosen.reversed()
+
     chosen.push(at)
     at = starts[at]
   }
 
   chosen.reverse()
+  prove chosen == route(starts, end)
+  proof route_is_allowed(columns, costs, limit, starts, totals, end)
+  prove every other: List<Size> {
+    if is_allowed(columns, limit, other, end) {
+      totals[end] <= total_cost(costs, other) + costs[end]
+    }
+  } by {
+    none_is_cheaper(columns, costs, limit, totals, other, end)
+  }
+
   chosen
 }
 
-// Returns, for each position, where the last piece starts in the cheapest way of reaching it.
-fn piece_starts(columns: [Size], costs: [u16], limit: Int) -> List<Size> {
-  // totals[i] is the cost of the cheapest way to reach position i and break there.
+// For each position, the cheapest way to reach it and break there: where its last piece starts, and
+// what it costs in all.
+data Routes { starts: List<Size>, totals: List<Int> }
+
+fn cheapest_routes(columns: [Size], costs: [u16], limit: Int) -> Routes {
+  require columns.size == costs.size, columns.size >= 2
+  proved require never_falls(columns)
+  claim result.starts.size == columns.size and result.totals.size == columns.size
+  claim result.starts[0] == 0 and result.totals[0] == 0
+  claim are_linked(columns, costs, limit, result.starts, result.totals)
+  claim are_lowest(columns, costs, limit, result.totals)
+
   var totals: List<Int> = [0], starts: List<Size> = [0]
 
   // queue[head..] holds the positions that could still start a piece. Both they and their totals
   // rise, so the first that's in reach is the cheapest.
   var queue: List<Size> = [0], head = 0
   for end in 1..columns.size {
-    while queue[head] < end - 1 and columns[end] - columns[queue[head]] > limit { head += 1 }
+    invariant starts.size == end and totals.size == end and starts[0] == 0 and totals[0] == 0
+    invariant are_linked(columns, costs, limit, starts, totals)
+    invariant are_lowest(columns, costs, limit, totals)
+    invariant 0 <= head < queue.size and queue[queue.size - 1] == end - 1
+    invariant every each in queue { each < end }
+    invariant head == 0
+      or (queue[head - 1] < end - 1 and columns[end - 1] - columns[queue[head - 1]] > limit)
+    invariant holds_minimums(queue, head, totals)
+
+    while queue[head] < end - 1 and columns[end] - columns[queue[head]] > limit {
+      invariant 0 <= head < queue.size
+      invariant head == 0
+        or (queue[head - 1] < end - 1 and columns[end] - columns[queue[head - 1]] > limit)
+      invariant holds_minimums(queue, head, totals)
+
+      head += 1
+    }
+
     start = queue[head]
     total = totals[start] + costs[end]
+    prove every other in 0..end {
+      if fits(columns, limit, other, end) { totals[start] <= totals[other] }
+    }
+
+    while queue.size > head and totals[queue[queue.size - 1]] >= total {
+      invariant head <= queue.size
+      invariant every each in queue { each < end }
+      invariant head == 0
+        or (queue[head - 1] < end - 1 and columns[end] - columns[queue[head - 1]] > limit)
+      invariant holds_minimums(queue, head, totals)
+      invariant every other in after(queue, queue.size)..end { total <= totals[other] }
+
+      _ = queue.pop()
+    }
+
     starts.push(start)
     totals.push(total)
-
-    while queue.size > head and totals[queue[queue.size - 1]] >= total { _ = queue.pop() }
     queue.push(end)
   }
 
-  starts
+  Routes { starts, totals }
 }
