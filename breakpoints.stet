@@ -36,11 +36,18 @@ Problem is Shown {
 //
 // A marker that's already in the text is kept, and counts as a break.
 export fn mark(text: Str, limit: Int, marker: Str) -> Text fails Problem {
+  claim fails == (limit < 1 or marker.is_empty())
+  claim if succeeds {
+    splice.removed(result, break_offsets(text, limit, marker), marker) == text.bytes
+  }
+
   splice.insert(text, break_offsets(text, limit, marker), marker)
 }
 
 // Returns the byte offsets in `text` where `mark` inserts a marker, in ascending order.
 export fn break_offsets(text: Str, limit: Int, marker: Str) -> List<Size> fails Problem {
+  claim fails == (limit < 1 or marker.is_empty())
+
   if limit < 1 { fail :limit_below_one }
   if marker.is_empty() { fail :empty_marker }
 
