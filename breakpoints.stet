@@ -84,12 +84,7 @@ fn columns_of(run: [Unit]) -> List<Size> {
   claim cheapest.never_falls(result)
 
   var columns: List<Size> = [0]
-  for at, unit in run {
-    invariant columns.size == at + 1 and cheapest.never_falls(columns)
-    invariant every done in 0..=at { columns[done] == run[..done].sum(each => each.length) }
-
-    columns.push(columns[at] + unit.length)
-  }
+  for at, unit in run { columns.push(columns[at] + unit.length) }
 
   columns
 }

@@ -46,8 +46,6 @@ pub fn breaks(columns: [Size], costs: [u16], limit: Int) -> List<Size> {
   var chosen = List<Size>(), at = starts[columns.size - 1]
   while at > 0 {
     decreases at
-    invariant at < end
-    invariant every each in chosen { 0 < each < end }
     invariant route(starts, end)
       == route(starts, at) + (if at > 0 { [at] } else { [] }) + chosen.reversed()
 
@@ -88,35 +86,25 @@ fn cheapest_routes(columns: [Size], costs: [u16], limit: Int) -> Routes {
   var queue: List<Size> = [0], head = 0
   for end in 1..columns.size {
     invariant starts.size == end and totals.size == end and starts[0] == 0 and totals[0] == 0
-    invariant are_linked(columns, costs, limit, starts, totals)
-    invariant are_lowest(columns, costs, limit, totals)
     invariant 0 <= head < queue.size and queue[queue.size - 1] == end - 1
-    invariant every each in queue { each < end }
     invariant head == 0
       or (queue[head - 1] < end - 1 and columns[end - 1] - columns[queue[head - 1]] > limit)
     invariant holds_minimums(queue, head, totals)
 
     while queue[head] < end - 1 and columns[end] - columns[queue[head]] > limit {
-      invariant 0 <= head < queue.size
       invariant head == 0
         or (queue[head - 1] < end - 1 and columns[end] - columns[queue[head - 1]] > limit)
-      invariant holds_minimums(queue, head, totals)
 
       head += 1
     }
 
     start = queue[head]
     total = totals[start] + costs[end]
-    prove every other in 0..end {
-      if fits(columns, limit, other, end) { totals[start] <= totals[other] }
-    }
 
     while queue.size > head and totals[queue[queue.size - 1]] >= total {
-      invariant head <= queue.size
-      invariant every each in queue { each < end }
-      invariant head == 0
-        or (queue[head - 1] < end - 1 and columns[end] - columns[queue[head - 1]] > limit)
       invariant holds_minimums(queue, head, totals)
+
+      // A position is only dropped if breaking at `end` is at least as cheap.
       invariant every other in after(queue, queue.size)..end { total <= totals[other] }
 
       _ = queue.pop()

@@ -55,6 +55,8 @@ pub fn costs(run: [Unit], kind: Kind) -> List<u16> {
 }
 
 fn place_before(run: [Unit], at: Int) -> Place {
+  require 0 < at < run.size
+
   if run[at].is_continuation { return :last_resort }
   left = class_of(run[at - 1].last)
   right = class_of(run[at].first)

@@ -8,8 +8,9 @@ pub spec fn removed(marked: [u8], offsets: [Size], marker: [u8]) -> [u8]? {
   if end <= text.size and text[last..end] == marker { text[..last] + text[end..] } else { none }
 }
 
-// Returns the text with a marker at each offset. The offsets have to be in order.
+// Returns the text with a marker at each offset.
 pub fn insert(text: Str, offsets: [Size], marker: Str) -> Text {
+  require offsets.is_sorted(), offsets.all(offset => text.is_boundary(offset))
   claim removed(result, offsets, marker) == text.bytes
 
   var marked = "", copied = 0
