@@ -10,3 +10,13 @@
 3. Words that already fit are untouched.
 4. Taking out the inserted markers gives me back my text exactly.
 5. Of all the sets of breaks that keep those rules, I get the cheapest.
+
+## Other rules
+- A run ends at Unicode whitespace or a zero-width space. A no-break space, an entity such as `&#32;`, a hyphen and a soft hyphen don't end one, unless that's the marker.
+- A character that isn't drawn, such as a soft hyphen, still counts as 1.
+- Text that looks like the marker isn't a break if it's only part of one unit, like the `;` of `&amp;`.
+- An entity is what a browser would decode in a page's text. So `&madeup;` can be split, but `&nbsp` and `&#47` can't, even with no semicolon, and nor can the `&reg` of `&region`.
+- A visible character that's written with entities, such as `e&#x301;`, is one unit.
+- Each `%XX` is a unit. The escapes of one encoded character, such as `%C3%A9`, are only parted if the limit leaves no other way. The same goes for a break beside a no-break space or a word joiner.
+- An escape is scored as what it stands for, so `%2F` and `&#x2F;` are slashes.
+- Among equally cheap sets of breaks, the one whose last break is latest wins, and so on backward.
