@@ -43,6 +43,29 @@ test "a word that fits is untouched" {
   expect mark("a/very/long/path", Int.max_value(), "|") == "a/very/long/path"
 }
 
+test "a breaking space ends a run" {
+  space = each(" ", "\t", "\n", "\r", "\u{c}", "\u{85}", "\u{2009}", "\u{200b}", "\u{2028}")
+  expect mark("abc{space}def", 3, "|") == "abc{space}def"
+  expect mark("abc{space}de/fg", 3, "|") == "abc{space}de/|fg"
+}
+
+test "nothing else ends a run, even if it looks like a space or a break" {
+  filler = each(
+    "\u{a0}",
+    "\u{2007}",
+    "\u{202f}",
+    "\u{2060}",
+    "\u{feff}",
+    "\u{ad}",
+    "-",
+    "&#32;",
+    "&#8203;",
+    "&shy;",
+    "%20",
+  )
+  expect mark("a{filler}b", 1, "|") == "a|{filler}|b"
+}
+
 test "only a single unit can be longer than the limit" {
   expect mark("a%20b&amp;c", 2, "|") == "a|%20|b|&amp;|c"
   expect mark("&hellip;", 2, "|") == "&hellip;"
