@@ -34,8 +34,8 @@ Each place in a long run has a cost that depends on the kind of token, and the s
 | Web address | After `/`, and before `?`, `&` or `#` | 24 | `https://example.com/·docs/guide/intro.html` |
 | Email address | Before `@` | 18 | `ann.lee·@mail.example.com` |
 | Path | After `/` or `\` | 16 | `C:\Users\ann\·Documents` |
-| Identifier | Before `.`, after `::` or `_`, and between words | 12 | `Abstract·Singleton·ProxyFactory·Bean` |
-| Anything else | After punctuation | 12 | `red,green,·blue` |
+| Identifier | Before `.`, after `::`, `_` or `-`, and then between words | 12 | `Abstract·Singleton·ProxyFactory·Bean` |
+| Anything else | After punctuation, such as `,` or `-` | 12 | `red,green,·blue` |
 
 Time is linear in the size of the text, whatever the limit. We measured about 300 MB a second on prose, and 5 to 10 MB a second on text that's all long tokens. It also needs about 100 bytes of memory for each character of the longest run.
 

@@ -8,6 +8,8 @@ test "each kind of token breaks where it reads best" {
     ("https://downloads|.example.com/|latest", 18),
     ("(https://example.com/|a-long-name).", 24),
     ("ann.lee|@mail.example.com", 18),
+    ("ann-marie|@my-mail.com", 18),
+    ("ann@my-mail|.example.com", 18),
     ("/usr/local/|share/fonts", 12),
     ("photos/summer_|trip_2026.jpeg", 16),
     (`C:\Users\ann\|Documents`, 16),

@@ -50,6 +50,36 @@ test place {
   "10|&nbsp;km"  => :last_resort
 }
 
+// The characters that the places above don't try.
+test class_of {
+  'z'        => :lower
+  'é'        => :lower
+  'Z'        => :upper
+  'É'        => :upper
+  'ǅ'        => :upper
+  '9'        => :digit
+  '٣'        => :digit
+  '日'       => :caseless
+  '👩'       => :caseless
+  '\''       => :caseless
+  '’'        => :caseless
+  '#'        => :query
+  '‿'        => :underscore
+  '–'        => :hyphen
+  '['        => :opening
+  '“'        => :opening
+  ']'        => :closing
+  '”'        => :closing
+  ','        => :separator
+  '='        => :separator
+  '\u{a0}'   => :glue
+  '\u{2007}' => :glue
+  '\u{2011}' => :glue
+  '\u{202f}' => :glue
+  '\u{2060}' => :glue
+  '\u{feff}' => :glue
+}
+
 test "punctuation at either end stays with the token" {
   (run, at) = parse(each("/|usr/bin", "--|verbose", "example.com|.", "(a/b/|)", "really|?!"))
   expect costs(run, :path)[at] == Place.stranding_mark.path
@@ -58,6 +88,47 @@ test "punctuation at either end stays with the token" {
 test "each position gets a cost, by the kind of token" {
   expect costs(units.split("a/b.c"), :path) == [0, 40, 2, 10, 40, 0]
   expect costs(units.split("a/b.c"), :identifier) == [0, 40, 6, 2, 40, 0]
+}
+
+// What the break at the "|" costs in a web address, an email address, a path, an identifier and
+// anything else. Changing any of these moves some token's breaks.
+fn costs_by_kind(marked: Str) -> List<u16> {
+  (run, at) = parse(marked)
+  Kind.all.map(kind => costs(run, kind)[at])
+}
+
+test costs_by_kind {
+  "usr/|bin"     => [2, 6, 2, 6, 6]
+  "page|?q"      => [2, 4, 12, 12, 12]
+  "ann|@example" => [6, 2, 12, 6, 6]
+  "example|.com" => [8, 6, 10, 2, 10]
+  "std::|vector" => [10, 8, 10, 2, 4]
+  "max_|size"    => [12, 10, 6, 4, 6]
+  "dry-|run"     => [20, 20, 8, 4, 4]
+  "max|Size"     => [16, 16, 14, 6, 10]
+  "sha|256"      => [30, 30, 30, 20, 30]
+  "usr|/bin"     => [40, 40, 40, 40, 40]
+  "wo|rd"        => [100, 100, 100, 100, 100]
+  "w|ord"        => [120, 120, 120, 120, 120]
+  "f(|x)"        => [150, 150, 150, 150, 150]
+  "10\u{a0}|km"  => [1000, 1000, 1000, 1000, 1000]
+  "10\u{a0}|."   => [1000, 1000, 1000, 1000, 1000]
+}
+
+// This holds whatever the numbers above are tuned to.
+test "the places that README.md calls best cost less than the others" {
+  kind = each(Kind.all)
+  best: List<Place> = match kind {
+    :web_address => [:after_slash, :before_query]
+    :email_address => [:before_at]
+    :path => [:after_slash]
+    :identifier => [:before_dot, :after_separator, :after_underscore, :after_hyphen]
+    :other => [:after_separator, :after_hyphen]
+  }
+
+  for other in Place.all {
+    expect best.has(other) or best.all(place => place.cost(kind) < other.cost(kind))
+  }
 }
 
 test "two better breaks are cheaper than splitting a word, or than a last resort" {
