@@ -113,9 +113,26 @@ test "part of a unit isn't taken for a marker" {
   expect mark("&amp;", 1, each("&", "a", "m", ";")) == "&amp;"
   expect mark("ab%20cd", 5, "2") == "ab%202cd"
   expect mark("👨‍👩‍👧", 1, "👨") == "👨‍👩‍👧"
+  expect break_offsets("a👨‍👩‍👧b", 1, each("👨", "👩", "👧")) == [1, 19]
+  expect break_offsets("a&amp;b", 1, each("&", "m", ";", "&amp", "amp;")) == [1, 6]
+  expect break_offsets("ae\u{301}b", 1, "\u{301}") == [1, 4]
+  expect break_offsets("ae&#x301;b", 1, "&#x301;") == [1, 9]
 }
 
 test "a marker that shares a visible character with its neighbor isn't split" {
   expect mark("\u{600}<wbr>\u{ad}", 1, "<wbr>") == "\u{600}<wbr>\u{ad}"
   expect mark("\u{ad}<wbr>&#x301;a", 8, "<wbr>") == "\u{ad}<wbr>&#x301;a"
+}
+
+test "a marker still counts when a stray accent or prefix clings to it" {
+  marker = each("&shy;", "&#8203;", "%0A", "|")
+  (left, right) = each(("\u{2060}", "\u{301}"), ("\u{2060}", "&#x301;"), ("\u{600}", "\u{2060}"))
+  once = "{left}{marker}{right}"
+  expect mark("{left}{right}", 1, marker) == once
+  expect mark(once, 1, marker) == once
+}
+
+test "what clings to a marker still counts toward the limit" {
+  expect mark("a&shy;\u{301}bc", 2, "&shy;") == "a&shy;\u{301}b&shy;c"
+  expect mark("ab\u{600}&shy;\u{301}c", 2, "&shy;") == "ab&shy;\u{600}&shy;\u{301}c"
 }

@@ -10,14 +10,15 @@ pub fn of_word(word: Str, marker: Str) -> List<List<Unit>> {
 
   var runs = List<List<Unit>>(), run = List<Unit>(), run_start = 0
   for unit in all {
-    start = max(unit.start, run_start)
+    var start = max(unit.start, run_start)
     if find_marker(word, unit, start, marker) is some(at) {
       if start < at { run.push(part_of(word, unit, start, at)) }
       runs.push(replace(edit run, []))
       run_start = at + marker.size
-    } else if start < unit.end {
-      run.push(part_of(word, unit, start, unit.end))
+      start = run_start
     }
+
+    if start < unit.end { run.push(part_of(word, unit, start, unit.end)) }
   }
 
   runs.push(run)
@@ -27,12 +28,25 @@ pub fn of_word(word: Str, marker: Str) -> List<List<Unit>> {
 // Returns the offset of a marker that starts in the unit, at or after `from`. A mere part of the
 // unit doesn't count, such as the ";" of "&amp;".
 fn find_marker(word: Str, unit: Unit, from: Size, marker: Str) -> Size? {
+  // A unit has only one base. Trying just the first match keeps a huge unit's time linear.
+  var is_first = true
   for at in from..unit.end {
-    is_mere_part = at + marker.size <= unit.end and marker.size < unit.end - unit.start
-    if not is_mere_part and word.bytes[at..].starts_with(marker) { return at }
+    if not word.bytes[at..].starts_with(marker) { continue }
+    end = at + marker.size
+    if end > unit.end or (is_first and is_base(word[unit.start..at], word[end..unit.end])) {
+      return at
+    }
+
+    is_first = false
   }
 
   none
+}
+
+// Whether the rest of a unit would cling to anything that stood between `before` and `after`, as a
+// stray accent does to the "&shy;" that was inserted in front of it.
+fn is_base(before: Str, after: Str) -> Bool {
+  (before.is_empty() and after.is_empty()) or units.split("{before}*{after}").size == 1
 }
 
 // A marker can share a unit with the text beside it, as the ">" of "<wbr>" does with an accent.

@@ -4,11 +4,11 @@ import breakpoints
 
 const size = 2_000_000
 
-fn check(name: Str, text: Str, limit: Int) {
+fn check(name: Str, text: Str, limit: Int, marker: Str = "<wbr>") {
   start = Clock.monotonic()
-  marked = breakpoints.mark(text, limit, "<wbr>")
+  marked = breakpoints.mark(text, limit, marker)
   Console.print("{name}, limit {limit}: {Clock.monotonic() - start}")
-  if marked.replace("<wbr>", "") != text.replace("<wbr>", "") { panic("the text changed") }
+  if marked.replace(marker, "") != text.replace(marker, "") { panic("the text changed") }
 }
 
 fn main() {
@@ -29,6 +29,9 @@ fn main() {
     text = piece.repeat(size / piece.size)
     for limit in [20, size / 10] { check(name, text, limit) }
   }
+
+  check("one unit that's full of markers", "e" + "&#x301;".repeat(size / 7), 20, "&#x301;")
+  check("accents on markers", "&shy;\u{301}".repeat(size / 7), 20, "&shy;")
 
   word = "a".repeat(size)
   if breakpoints.break_offsets(word, 20, "|").size != size / 20 - 1 {

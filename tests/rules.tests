@@ -14,16 +14,38 @@ const entities = "&amp; &#47; &#x301; &zwj; &#x1F469; &#x1F1EB; &fjlig;"
 const other_fragments =
   "é 日 👩 🏽 🇫 क \u{94d} \u{301} \u{200d} \u{600} \u{ad} \u{a0} \u{1112} \u{1161}"
 
-const gaps = " \r\n\u{200b}\u{3000}"
+const non_breaking = "\u{2007} \u{202f} \u{2060} &nbsp; &#x2060; &#x600;"
+
+const gaps = " \t\r\n\u{200b}\u{3000}"
+
+// Tags, entities, escapes, invisible characters, placeholders and whitespace.
+const markers: List<Text> = [
+  "<wbr>",
+  "<wbr />",
+  "&shy;",
+  "&#8203;",
+  "&ZeroWidthSpace;",
+  "%0A",
+  "\u{200b}",
+  "\u{ad}",
+  "|",
+  "\u{e000}",
+  "\n",
+]
 
 type Limit = Int where 1 <= it <= 14
 
 fn awkward_text(seed: u64) -> Text {
-  pieces = "{ascii_fragments} {entities} {other_fragments}"
-  fragments = pieces.split(' ').list() + [" ", "\r\n", "\u{200b}", "\u{3000}"]
+  pieces = "{ascii_fragments} {entities} {other_fragments} {non_breaking}"
+  fragments = pieces.split(' ').list() + [" ", "\t", "\r\n", "\u{200b}", "\u{3000}"]
   var rng = random.new(seed), text = ""
   for _ in 0..rng.below(30) { text.add(fragments[rng.below(fragments.size)]) }
   text
+}
+
+// The rules below don't look for markers, so they're given a text whose only ones are also gaps.
+fn unmarked(text: Str, marker: Str) -> Text {
+  if gaps.contains(marker) { text } else { text.replace(marker, "") }
 }
 
 fn is_between_characters(text: Str, at: Int) -> Bool { unicode.grapheme_start(text, at) == at }
@@ -81,23 +103,36 @@ fn check_rules(text: Str, limit: Int, marker: Str) {
   expect breakpoints.mark(text, limit, marker).replace(marker, "") == text.replace(marker, "")
 }
 
-test "the rules hold on awkward text" (seed: u64, limit: Limit) {
-  check_rules(awkward_text(seed), limit, each("<wbr>", breakpoints.zero_width_space))
+fn check_marking_twice(text: Str, limit: Int, marker: Str) {
+  once = breakpoints.mark(text, limit, marker)
+  expect breakpoints.mark(once, limit, marker) == once
 }
 
-test "the rules hold on every three fragments that can interact" {
-  tricky = "%,41,&,&#,amp,;,&#x301;,\u{301},\u{600},🇫,&#x1F1EB;, ".split(',').list()
-  for a in tricky {
-    for b in tricky {
-      for c in tricky { check_rules("{a}{b}{c}", 1, "<wbr>") }
-    }
+// Returns every three fragments that can interact.
+fn tricky_texts() -> List<Text> {
+  tricky =
+    "%,41,&,&#,amp,;,&#x301;,\u{301},\u{600},&#x600;,\u{2060},🇫,&#x1F1EB;, ".split(',').list()
+  tricky.flat_map(a => tricky.flat_map(b => tricky.map(c => "{a}{b}{c}")))
+}
+
+test "the rules hold on awkward text" (seed: u64, limit: Limit) {
+  for marker in markers {
+    check_rules(unmarked(awkward_text(seed), marker), limit, marker)
   }
 }
 
+test "the rules hold on every three fragments that can interact" {
+  marker = each(markers)
+  for text in tricky_texts() { check_rules(text, 1, marker) }
+}
+
 test "marking twice adds nothing" (seed: u64, limit: Limit) {
-  marker = each("<wbr>", breakpoints.zero_width_space)
-  once = breakpoints.mark(awkward_text(seed), limit, marker)
-  expect breakpoints.mark(once, limit, marker) == once
+  for marker in markers { check_marking_twice(awkward_text(seed), limit, marker) }
+}
+
+test "marking twice adds nothing to any three fragments that can interact" {
+  marker = each(markers)
+  for text in tricky_texts() { check_marking_twice(text, 1, marker) }
 }
 
 test "the offsets restore any text, with any marker" (text: Text, limit: Limit, marker: Text) {
