@@ -1,0 +1,109 @@
+// Compares the breaks of whole texts with a slow, plain choice among all the ways to break each
+// run.
+
+import breakpoints
+import random
+import unicode
+import ../src/kinds
+import ../src/places
+import ../src/units
+import ./helpers { Limit, awkward_text, markers, may_break, runs, unmarked }
+
+// These make tokens of every kind, with many places that tie.
+const token_fragments =
+  "a ab word Name XML 42 / \\ . .com www. @ _ - :: ? = , ( ) &amp; %2F %C3%A9 %E6%97%A5 \u{a0}"
+
+fn tokens(seed: u64) -> Text {
+  fragments = token_fragments.split(' ').list() + [" ", "\t"]
+  var rng = random.new(seed), text = ""
+  for _ in 0..rng.below(30) { text.add(fragments[rng.below(fragments.size)]) }
+  text
+}
+
+data Choice { cost: Int, latest_first: List<Size> }
+
+// The runs, their units and their lengths come from rules.tests. Only the costs are the package's.
+fn plain_offsets(text: Str, limit: Int) -> List<Size> {
+  var offsets = List<Size>()
+  for (start, end) in runs(text, []) {
+    run = text[start..end]
+    if unicode.grapheme_count(run) <= limit { continue }
+    for at in best_breaks(run, limit) { offsets.push(start + at) }
+  }
+
+  offsets
+}
+
+fn best_breaks(run: Str, limit: Int) -> List<Size> {
+  var cuts = List<Size>()
+  for at in 0..=run.size {
+    if may_break(run, at) { cuts.push(at) }
+  }
+
+  run_units = units.split(run)
+  expect run_units.map(unit => unit.start) + [run.size] == cuts
+  costs = places.costs(run_units, kinds.of_run(run_units))
+
+  // best[end] is the best way to get to cuts[end], and break there.
+  var best: List<Choice> = [Choice { cost: 0, latest_first: [] }]
+  for end in 1..cuts.size {
+    var choices = List<Choice>()
+    for start in 0..end {
+      if end - start > 1 and unicode.grapheme_count(run[cuts[start]..cuts[end]]) > limit {
+        continue
+      }
+
+      latest_first = [cuts[end]] + best[start].latest_first
+      choices.push(Choice { cost: best[start].cost + costs[end], latest_first })
+    }
+
+    best.push(choices.max_by(choice => (-choice.cost, choice.latest_first[..])) else panic("none"))
+  }
+
+  best[cuts.size - 1].latest_first[1..].reversed()
+}
+
+test "the breaks are the cheapest, and the latest of those" (seed: u64, limit: Limit) {
+  text = each(tokens(seed), awkward_text(seed))
+  expect breakpoints.break_offsets(text, limit, "<wbr>") == plain_offsets(text, limit)
+}
+
+test "a marker that's already there parts two runs, as a space does" (seed: u64, limit: Limit) {
+  for marker in markers {
+    var rng = random.new(seed)
+    text = unmarked(if rng.below(2) == 0 { tokens(seed) } else { awkward_text(seed) }, marker)
+    var pieces = List<Text>(), start = 0
+    for at in 0..=text.size {
+      while may_break(text, at) and rng.below(8) == 0 {
+        pieces.push(text[start..at])
+        start = at
+      }
+    }
+
+    pieces.push(text[start..])
+    expect breakpoints.mark(pieces.join(marker), limit, marker)
+      == pieces.map(piece => breakpoints.mark(piece, limit, marker)).join(marker)
+  }
+}
+
+// Whether a break here would part a percent-encoded character, or be beside a no-break space.
+fn is_last_resort(text: Str, at: Int) -> Bool {
+  text[..at].ends_with("\u{a0}")
+    or ["\u{a0}", "%A9", "%97", "%A5"].any(next => text[at..].starts_with(next))
+}
+
+// This doesn't look at the costs, so it would notice a last resort that had become too cheap.
+test "a last resort is only taken where there's no other way" (seed: u64, limit: Limit) {
+  text = tokens(seed)
+  offsets = breakpoints.break_offsets(text, limit, "<wbr>")
+  var others = List<Size>()
+  for at in 0..text.size {
+    if may_break(text, at) and not is_last_resort(text, at) { others.push(at) }
+  }
+
+  for (start, end) in runs(text, others) {
+    if unicode.grapheme_count(text[start..end]) <= limit {
+      expect not offsets.any(at => start < at < end)
+    }
+  }
+}
