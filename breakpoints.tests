@@ -136,3 +136,8 @@ test "what clings to a marker still counts toward the limit" {
   expect mark("a&shy;\u{301}bc", 2, "&shy;") == "a&shy;\u{301}b&shy;c"
   expect mark("ab\u{600}&shy;\u{301}c", 2, "&shy;") == "ab&shy;\u{600}&shy;\u{301}c"
 }
+
+test "an accent after a marker is scored as itself, and not as the marker" {
+  marker = each("<wbr>", "|", "&shy;")
+  expect mark("{marker}\u{301}.a", 2, marker) == "{marker}\u{301}{marker}.a"
+}

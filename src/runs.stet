@@ -1,6 +1,5 @@
 // Splits a word into unbroken runs, at the markers that it already has.
 
-import unicode
 import ./units { Unit }
 
 // Returns the units of each run. A run is empty if there's nothing between two markers.
@@ -52,5 +51,5 @@ fn is_base(before: Str, after: Str) -> Bool {
 // A marker can share a unit with the text beside it, as the ">" of "<wbr>" does with an accent.
 fn part_of(word: Str, unit: Unit, start: Size, end: Size) -> Unit {
   if start == unit.start and end == unit.end { return unit }
-  Unit { ..unit, start, end, length: unicode.grapheme_count(word[start..end]) }
+  units.single(word, start, end)
 }

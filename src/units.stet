@@ -26,6 +26,11 @@ pub fn split(word: Str) -> List<Unit> {
   if word.has('&') { join_as_decoded(word, units) } else { units }
 }
 
+// Returns the bytes from `start` to `end` as one unit.
+pub fn single(word: Str, start: Size, end: Size) -> Unit {
+  Unit { ..unit_at(word[..end], start), end, length: unicode.grapheme_count(word[start..end]) }
+}
+
 // Cuts the word at each boundary between visible characters that isn't inside an escape.
 fn split_as_written(word: Str) -> List<Unit> {
   var units = List<Unit>(), start = 0, escape_end = 0
