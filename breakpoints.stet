@@ -70,6 +70,9 @@ fn breaks_in(run: [Unit], limit: Int) -> List<Size> {
   claim if run.sum(unit => unit.length) <= limit { result.is_empty() }
   claim every at in result { 0 < at < run.size }
   claim run.is_empty() or cheapest.is_allowed(columns_of(run), limit, result, run.size)
+  claim if run.sum(unit => unit.length) > limit {
+    cheapest.is_unbeaten(columns_of(run), places.costs(run, kinds.of_run(run)), limit, result)
+  }
 
   columns = columns_of(run)
   if columns[run.size] <= limit { return [] }

@@ -26,6 +26,24 @@ pub spec fn total_cost(costs: [u16], chosen: [Size]) -> Int {
   chosen.sum(at => Int(costs.get(at) else 0))
 }
 
+// Compares the last breaks of two sets, and if those are the same, the ones before them.
+pub spec fn is_no_earlier(chosen: [Size], other: [Size]) -> Bool {
+  other_last = other.last() else return true
+  last = chosen.last() else return false
+  if last != other_last { return last > other_last }
+  is_no_earlier(chosen[..chosen.size - 1], other[..other.size - 1])
+}
+
+// Whether no allowed set of breaks is cheaper than `chosen`, or as cheap and later.
+pub spec fn is_unbeaten(columns: [Size], costs: [u16], limit: Int, chosen: [Size]) -> Bool {
+  every other: List<Size> {
+    if is_allowed(columns, limit, other, columns.size - 1) {
+      total_cost(costs, chosen) <= total_cost(costs, other)
+        and (total_cost(costs, chosen) < total_cost(costs, other) or is_no_earlier(chosen, other))
+    }
+  }
+}
+
 // Returns the positions to break at, in order, so that each piece is within the limit or is a
 // single unit. Among equally cheap sets, it takes the one whose last break is latest, and so on
 // backward. It takes linear time, whatever the limit.
@@ -36,11 +54,7 @@ pub fn breaks(columns: [Size], costs: [u16], limit: Int) -> List<Size> {
 
   claim every at in result { 0 < at < end }
   claim is_allowed(columns, limit, result, end)
-  claim every other: List<Size> {
-    if is_allowed(columns, limit, other, end) {
-      total_cost(costs, result) <= total_cost(costs, other)
-    }
-  }
+  claim is_unbeaten(columns, costs, limit, result)
 
   Routes { starts, totals } = cheapest_routes(columns, costs, limit)
   var chosen = List<Size>(), at = starts[columns.size - 1]
@@ -59,9 +73,11 @@ pub fn breaks(columns: [Size], costs: [u16], limit: Int) -> List<Size> {
   prove every other: List<Size> {
     if is_allowed(columns, limit, other, end) {
       totals[end] <= total_cost(costs, other) + costs[end]
+        and (totals[end] < total_cost(costs, other) + costs[end] or is_no_earlier(chosen, other))
     }
   } by {
     none_is_cheaper(columns, costs, limit, totals, other, end)
+    ties_are_earlier(columns, costs, limit, starts, totals, other, end)
   }
 
   chosen
@@ -78,6 +94,7 @@ fn cheapest_routes(columns: [Size], costs: [u16], limit: Int) -> Routes {
   claim result.starts[0] == 0 and result.totals[0] == 0
   claim are_linked(columns, costs, limit, result.starts, result.totals)
   claim are_lowest(columns, costs, limit, result.totals)
+  claim are_latest(result.starts, result.totals)
 
   var totals: List<Int> = [0], starts: List<Size> = [0]
 

@@ -8,11 +8,13 @@ spec fn after(queue: [Size], index: Int) -> Int {
   if 0 < index <= queue.size { queue[index - 1] + 1 } else { 0 }
 }
 
-// Each live entry has the lowest total of all the positions after the entry before it.
+// Each live entry has the lowest total of all the positions after the entry before it, and is the
+// last to have that total.
 spec fn holds_minimums(queue: [Size], head: Int, totals: [Int]) -> Bool {
   every index in max(head, 0)..queue.size {
     after(queue, index) <= queue[index] < totals.size
       and every other in after(queue, index)..totals.size { totals[queue[index]] <= totals[other] }
+      and every other in queue[index] + 1..totals.size { totals[queue[index]] < totals[other] }
   }
 }
 
@@ -33,6 +35,13 @@ spec fn are_lowest(columns: [Size], costs: [u16], limit: Int, totals: [Int]) -> 
     every start in 0..end {
       if fits(columns, limit, start, end) { totals[end] <= totals[start] + costs[end] }
     }
+  }
+}
+
+// Each last piece would cost more if it started later.
+spec fn are_latest(starts: [Size], totals: [Int]) -> Bool {
+  starts.size == totals.size and every end in 1..starts.size {
+    every later in starts[end] + 1..end { totals[starts[end]] < totals[later] }
   }
 }
 
@@ -78,5 +87,27 @@ proof fn none_is_cheaper(
 
   if chosen.last() is some(last) {
     none_is_cheaper(columns, costs, limit, totals, chosen[..chosen.size - 1], last)
+  }
+}
+
+proof fn ties_are_earlier(
+  columns: [Size],
+  costs: [u16],
+  limit: Int,
+  starts: [Size],
+  totals: [Int],
+  other: [Size],
+  end: Int,
+) {
+  require are_linked(columns, costs, limit, starts, totals), are_latest(starts, totals)
+  require are_lowest(columns, costs, limit, totals), totals.size == columns.size
+  require 0 < end < totals.size and totals[0] == 0
+  claim if is_allowed(columns, limit, other, end) {
+    totals[end] < total_cost(costs, other) + costs[end] or is_no_earlier(route(starts, end), other)
+  }
+
+  if other.last() is some(last) and is_allowed(columns, limit, other, end) {
+    none_is_cheaper(columns, costs, limit, totals, other[..other.size - 1], last)
+    ties_are_earlier(columns, costs, limit, starts, totals, other[..other.size - 1], last)
   }
 }
