@@ -55,7 +55,7 @@ export fn break_offsets(text: Str, limit: Int, marker: Str) -> List<Size> fails 
   var offsets = List<Size>(), from = 0
   while words.next_longer_than(text, from, limit, marker) is some(word) {
     for run in runs.of_word(text[word.start..word.end], marker) {
-      for at in breaks_in(run, limit) { offsets.push(word.start + run[at].start) }
+      for at in breaks_in(run.units, limit) { offsets.push(word.start + run.units[at].start) }
     }
 
     from = word.end

@@ -2,17 +2,47 @@
 
 import ./units { Unit }
 
-// Returns the units of each run. A run is empty if there's nothing between two markers.
-pub fn of_word(word: Str, marker: Str) -> List<List<Unit>> {
-  all = units.split(word)
-  if not word.contains(marker) { return [all] }
+// The offsets are in the word. A run is empty if there's nothing between two markers.
+pub data Run { start: Size, end: Size, units: List<Unit> }
 
-  var runs = List<List<Unit>>(), run = List<Unit>(), run_start = 0
-  for unit in all {
+// Whether the runs are in order, each made of its units and followed by a marker, up to `next`.
+spec fn lead_to(word: [u8], marker: [u8], runs: [Run], next: Int) -> Bool {
+  (if runs.is_empty() { next == 0 } else { runs[0].start == 0 }) and every at, run in runs {
+    units.cover(run.units, run.start, run.end)
+      and appears_at(word, marker, run.end)
+      and run.end + marker.size == if at + 1 < runs.size { runs[at + 1].start } else { next }
+  }
+}
+
+// Whether the word is just these runs, with a marker between each and the next.
+pub spec fn make_up(word: [u8], marker: [u8], runs: [Run]) -> Bool {
+  last = runs.last() else return false
+  lead_to(word, marker, runs[..runs.size - 1], last.start)
+    and units.cover(last.units, last.start, last.end)
+    and last.end == word.size
+}
+
+// Returns the word's runs, in order.
+pub fn of_word(word: Str, marker: Str) -> List<Run> {
+  proved require not marker.is_empty()
+  claim make_up(word, marker, result)
+
+  all = units.split(word)
+  if not word.contains(marker) { return [Run { start: 0, end: word.size, units: all }] }
+
+  var runs = List<Run>(), run = List<Unit>(), run_start = 0
+  for index, unit in all {
+    invariant run_start <= word.size and lead_to(word, marker, runs, run_start)
+    invariant units.cover(
+      run,
+      run_start,
+      max(run_start, if index == 0 { 0 } else { all[index - 1].end }),
+    )
+
     var start = max(unit.start, run_start)
     if find_marker(word, unit, start, marker) is some(at) {
       if start < at { run.push(part_of(word, unit, start, at)) }
-      runs.push(replace(edit run, []))
+      runs.push(Run { start: run_start, end: at, units: replace(edit run, []) })
       run_start = at + marker.size
       start = run_start
     }
@@ -20,13 +50,15 @@ pub fn of_word(word: Str, marker: Str) -> List<List<Unit>> {
     if start < unit.end { run.push(part_of(word, unit, start, unit.end)) }
   }
 
-  runs.push(run)
+  runs.push(Run { start: run_start, end: word.size, units: run })
   runs
 }
 
 // Returns the offset of a marker that starts in the unit, at or after `from`. A mere part of the
 // unit doesn't count, such as the ";" of "&amp;".
 fn find_marker(word: Str, unit: Unit, from: Size, marker: Str) -> Size? {
+  claim if result is some(at) { from <= at < unit.end and appears_at(word, marker, at) }
+
   // A unit has only one base. Trying just the first match keeps a huge unit's time linear.
   var is_first = true
   for at in from..unit.end {

@@ -20,8 +20,24 @@ pub data Unit {
   is_continuation: Bool = false,
 }
 
+// Whether a unit has some bytes, and no more visible characters than bytes.
+pub spec fn is_sound(unit: Unit) -> Bool {
+  unit.start < unit.end and unit.length <= unit.end - unit.start
+}
+
+// Whether the units follow one another from `start` to `end`, with nothing left out.
+pub spec fn cover(units: [Unit], start: Int, end: Int) -> Bool {
+  last = units.last() else return start == end
+  units[0].start == start
+    and last.end == end
+    and (every unit in units { is_sound(unit) })
+    and every at in 1..units.size { units[at - 1].end == units[at].start }
+}
+
 // Returns units that cover the word, in order.
 pub fn split(word: Str) -> List<Unit> {
+  claim cover(result, 0, word.size)
+
   units = split_as_written(word)
   if word.has('&') { join_as_decoded(word, units) } else { units }
 }
@@ -33,9 +49,13 @@ pub fn single(word: Str, start: Size, end: Size) -> Unit {
 
 // Cuts the word at each boundary between visible characters that isn't inside an escape.
 fn split_as_written(word: Str) -> List<Unit> {
+  claim cover(result, 0, word.size)
+
   var units = List<Unit>(), start = 0, escape_end = 0
-  for character in unicode.graphemes(word) {
-    end = start + character.size
+  while start < word.size {
+    invariant start <= word.size and cover(units, 0, start)
+
+    end = start + unicode.first_graphemes(word[start..], 1).size
     if start >= escape_end { units.push(unit_at(word, start)) }
     edit unit = units[units.size - 1]
     unit.end = end
@@ -79,6 +99,9 @@ fn first_char(text: Str) -> Char {
 
 // Joins the units that make one visible character once entities are decoded, such as "e&#x301;".
 fn join_as_decoded(word: Str, units: [Unit]) -> List<Unit> {
+  proved require cover(units, 0, word.size)
+  claim cover(result, 0, word.size)
+
   var decoded = "", decoded_starts = List<Size>()
   for unit in units {
     decoded_starts.push(decoded.size)
@@ -88,6 +111,8 @@ fn join_as_decoded(word: Str, units: [Unit]) -> List<Unit> {
 
   var joined = List<Unit>(), characters = unicode.graphemes(decoded), boundary = 0
   for at, unit in units {
+    invariant cover(joined, 0, if at == 0 { 0 } else { units[at - 1].end })
+
     while boundary < decoded_starts[at] and characters.next() is some(character) {
       boundary += character.size
     }
