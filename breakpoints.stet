@@ -8,13 +8,15 @@
 
 pub module
 
+part src/rules, src/proofs/rules
+
 import ./src/cheapest
 import ./src/kinds
 import ./src/places
-import ./src/runs
+import ./src/runs { Run }
 import ./src/splice
 import ./src/units { Unit }
-import ./src/words
+import ./src/words { Word }
 
 // The usual marker for plain text. In HTML, "<wbr>" is better, since it isn't copied with the text.
 pub const zero_width_space = "\u{200b}"
@@ -47,21 +49,95 @@ export fn mark(text: Str, limit: Int, marker: Str) -> Text fails Problem {
 // Returns the byte offsets in `text` where `mark` inserts a marker, in ascending order.
 export fn break_offsets(text: Str, limit: Int, marker: Str) -> List<Size> fails Problem {
   claim fails == (limit < 1 or marker.is_empty())
+  claim if succeeds {
+    every word in words.longer_than(text, 0, limit, marker) {
+      word_keeps_rules(text, word, limit, marker, result)
+    }
+  }
+
+  claim if succeeds {
+    every offset in result {
+      any word in words.longer_than(text, 0, limit, marker) { word.start < offset < word.end }
+    }
+  }
 
   if limit < 1 { fail :limit_below_one }
   if marker.is_empty() { fail :empty_marker }
 
   // A visible character takes at least a byte, so most words are ruled out by their size alone.
   var offsets = List<Size>(), from = 0
+  spec var done = List<Word>()
   while words.next_longer_than(text, from, limit, marker) is some(word) {
-    for run in runs.of_word(text[word.start..word.end], marker) {
-      for at in breaks_in(run.units, limit) { offsets.push(word.start + run.units[at].start) }
+    invariant words.longer_than(text, 0, limit, marker)
+      == done + words.longer_than(text, from, limit, marker)
+    invariant every offset in offsets { offset < from }
+    invariant every earlier in done {
+      earlier.end <= from and word_keeps_rules(text, earlier, limit, marker, offsets)
     }
 
+    invariant every offset in offsets {
+      any earlier in done { earlier.start < offset < earlier.end }
+    }
+
+    added = word_offsets(text, word, limit, marker)
+    prove every earlier in done {
+      word_keeps_rules(text, earlier, limit, marker, offsets + added)
+    } by {
+      others_are_ignored(text, earlier, limit, marker, [], offsets, added)
+    }
+
+    proof others_are_ignored(text, word, limit, marker, offsets, added, [])
+    offsets.append(added)
+    spec done += [word]
     from = word.end
   }
 
   offsets
+}
+
+fn word_offsets(text: Str, word: Word, limit: Int, marker: Str) -> List<Size> {
+  proved require limit >= 1 and not marker.is_empty()
+  claim every offset in result { word.start < offset < word.end }
+  claim word_keeps_rules(text, word, limit, marker, result)
+
+  all = runs.of_word(text[word.start..word.end], marker)
+  var offsets = List<Size>()
+  for index, run in all {
+    invariant every offset in offsets {
+      index > 0 and word.start < offset < word.start + all[index - 1].end
+    }
+
+    invariant every at in 0..index {
+      run_keeps_rules(
+        all[at].units,
+        word.start,
+        limit,
+        within(offsets, word.start + all[at].start, word.start + all[at].end),
+      )
+    }
+
+    added = run_offsets(run, word.start, limit)
+    prove every at in 0..index {
+      within(offsets + added, word.start + all[at].start, word.start + all[at].end)
+        == within(offsets, word.start + all[at].start, word.start + all[at].end)
+    } by {
+      only_the_middle([], offsets, added, word.start + all[at].start, word.start + all[at].end)
+    }
+
+    proof only_the_middle(offsets, added, [], word.start + run.start, word.start + run.end)
+    prove within(offsets + added, word.start + run.start, word.start + run.end) == added
+    offsets.append(added)
+  }
+
+  offsets
+}
+
+fn run_offsets(run: Run, base: Size, limit: Int) -> List<Size> {
+  proved require limit >= 1 and units.cover(run.units, run.start, run.end)
+  claim every offset in result { base + run.start < offset < base + run.end }
+  claim run_keeps_rules(run.units, base, limit, result)
+
+  breaks_in(run.units, limit).map(at => base + run.units[at].start)
 }
 
 // Returns the indexes of the units that get a marker before them.
@@ -70,9 +146,7 @@ fn breaks_in(run: [Unit], limit: Int) -> List<Size> {
   claim if run.sum(unit => unit.length) <= limit { result.is_empty() }
   claim every at in result { 0 < at < run.size }
   claim run.is_empty() or cheapest.is_allowed(columns_of(run), limit, result, run.size)
-  claim if run.sum(unit => unit.length) > limit {
-    cheapest.is_unbeaten(columns_of(run), places.costs(run, kinds.of_run(run)), limit, result)
-  }
+  claim if length_of(run) > limit { is_best(run, limit, result) }
 
   columns = columns_of(run)
   if columns[run.size] <= limit { return [] }

@@ -26,6 +26,13 @@ pub spec fn make_up(word: [u8], marker: [u8], runs: [Run]) -> Bool {
 pub fn of_word(word: Str, marker: Str) -> List<Run> {
   proved require not marker.is_empty()
   claim make_up(word, marker, result)
+  claim every run in result {
+    units.cover(run.units, run.start, run.end) and run.end <= word.size
+  }
+
+  claim every later in 0..result.size {
+    every at in 0..later { result[at].end < result[later].start }
+  }
 
   all = units.split(word)
   if not word.contains(marker) { return [Run { start: 0, end: word.size, units: all }] }
@@ -38,6 +45,10 @@ pub fn of_word(word: Str, marker: Str) -> List<Run> {
       run_start,
       max(run_start, if index == 0 { 0 } else { all[index - 1].end }),
     )
+    invariant every done in runs { done.start <= done.end < run_start }
+    invariant every later in 0..runs.size {
+      every at in 0..later { runs[at].end < runs[later].start }
+    }
 
     var start = max(unit.start, run_start)
     if find_marker(word, unit, start, marker) is some(at) {

@@ -31,7 +31,8 @@ pub spec fn cover(units: [Unit], start: Int, end: Int) -> Bool {
   units[0].start == start
     and last.end == end
     and (every unit in units { is_sound(unit) })
-    and every at in 1..units.size { units[at - 1].end == units[at].start }
+    and (every at in 1..units.size { units[at - 1].end == units[at].start })
+    and (every unit in units { start <= unit.start and unit.end <= end })
 }
 
 // Returns units that cover the word, in order.

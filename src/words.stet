@@ -52,6 +52,8 @@ pub fn next_longer_than(text: Str, from: Size, min_size: Int, marker: Str) -> Wo
     none => []
   }
 
+  claim if result is some(word) { from <= word.start < word.end }
+
   marker_has_space = has_inner_space(marker)
   var start = from, at = from
   while text.bytes.decode_char(at) is some((char, size)) {
