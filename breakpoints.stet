@@ -11,6 +11,7 @@ pub module
 part src/rules, src/proofs/rules
 
 import ./src/cheapest
+import ./src/escapes
 import ./src/kinds
 import ./src/places
 import ./src/runs { Run }
@@ -57,8 +58,16 @@ export fn break_offsets(text: Str, limit: Int, marker: Str) -> List<Size> fails 
 
   claim if succeeds {
     every offset in result {
-      any word in words.longer_than(text, 0, limit, marker) { word.start < offset < word.end }
+      any word in words.longer_than(text, 0, limit, marker) { is_cut_in(text, word, offset) }
     }
+  }
+
+  claim if succeeds {
+    every offset in result { not escapes.is_inside(text, offset) }
+  }
+
+  claim if succeeds {
+    every at in 1..result.size { result[at - 1] < result[at] }
   }
 
   if limit < 1 { fail :limit_below_one }
@@ -70,13 +79,14 @@ export fn break_offsets(text: Str, limit: Int, marker: Str) -> List<Size> fails 
   while words.next_longer_than(text, from, limit, marker) is some(word) {
     invariant words.longer_than(text, 0, limit, marker)
       == done + words.longer_than(text, from, limit, marker)
-    invariant every offset in offsets { offset < from }
+    invariant from == 0 or words.word_end(text, from, marker) == from
+    invariant every offset in offsets { offset < from and not escapes.is_inside(text, offset) }
     invariant every earlier in done {
       earlier.end <= from and word_keeps_rules(text, earlier, limit, marker, offsets)
     }
 
     invariant every offset in offsets {
-      any earlier in done { earlier.start < offset < earlier.end }
+      any earlier in done { is_cut_in(text, earlier, offset) }
     }
 
     added = word_offsets(text, word, limit, marker)
@@ -87,6 +97,10 @@ export fn break_offsets(text: Str, limit: Int, marker: Str) -> List<Size> fails 
     }
 
     proof others_are_ignored(text, word, limit, marker, offsets, added, [])
+    prove every offset in added { not escapes.is_inside(text, offset) } by {
+      escapes_stay_in_words(text, word, offset)
+    }
+
     offsets.append(added)
     spec done += [word]
     from = word.end
@@ -97,7 +111,8 @@ export fn break_offsets(text: Str, limit: Int, marker: Str) -> List<Size> fails 
 
 fn word_offsets(text: Str, word: Word, limit: Int, marker: Str) -> List<Size> {
   proved require limit >= 1 and not marker.is_empty()
-  claim every offset in result { word.start < offset < word.end }
+  claim every offset in result { is_cut_in(text, word, offset) }
+  claim every at in 1..result.size { result[at - 1] < result[at] }
   claim word_keeps_rules(text, word, limit, marker, result)
 
   all = runs.of_word(text[word.start..word.end], marker)
@@ -107,6 +122,7 @@ fn word_offsets(text: Str, word: Word, limit: Int, marker: Str) -> List<Size> {
       index > 0 and word.start < offset < word.start + all[index - 1].end
     }
 
+    invariant every offset in offsets { is_cut_in(text, word, offset) }
     invariant every at in 0..index {
       run_keeps_rules(
         all[at].units,
@@ -135,6 +151,11 @@ fn word_offsets(text: Str, word: Word, limit: Int, marker: Str) -> List<Size> {
 fn run_offsets(run: Run, base: Size, limit: Int) -> List<Size> {
   proved require limit >= 1 and units.cover(run.units, run.start, run.end)
   claim every offset in result { base + run.start < offset < base + run.end }
+  claim every offset in result {
+    any at in 1..run.units.size { offset == base + run.units[at].start }
+  }
+
+  claim every at in 1..result.size { result[at - 1] < result[at] }
   claim run_keeps_rules(run.units, base, limit, result)
 
   breaks_in(run.units, limit).map(at => base + run.units[at].start)
@@ -145,6 +166,7 @@ fn breaks_in(run: [Unit], limit: Int) -> List<Size> {
   proved require limit >= 1
   claim if run.sum(unit => unit.length) <= limit { result.is_empty() }
   claim every at in result { 0 < at < run.size }
+  claim every at in 1..result.size { result[at - 1] < result[at] }
   claim run.is_empty() or cheapest.is_allowed(columns_of(run), limit, result, run.size)
   claim if length_of(run) > limit { is_best(run, limit, result) }
 

@@ -18,6 +18,12 @@ pub spec fn fits(columns: [Size], limit: Int, start: Int, end: Int) -> Bool {
 
 // Whether every piece fits, when the run is broken at `chosen` and stops at `end`.
 pub spec fn is_allowed(columns: [Size], limit: Int, chosen: [Size], end: Int) -> Bool {
+  claim if result {
+    every at in 1..chosen.size { chosen[at - 1] < chosen[at] }
+  }
+
+  claim if result and chosen.size > 0 { chosen[chosen.size - 1] < end }
+
   last = chosen.last() else return fits(columns, limit, 0, end)
   fits(columns, limit, last, end) and is_allowed(columns, limit, chosen[..chosen.size - 1], last)
 }

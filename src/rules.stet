@@ -1,6 +1,13 @@
-// Rules 1, 3 and 5 of NOTES.md, in the terms that the claims on `break_offsets` use.
+// Rules 1, 2, 3 and 5 of NOTES.md, in the terms that the claims on `break_offsets` use.
 
 part of breakpoints
+
+// Whether the offset is inside the word, but not inside one of its visible characters or escapes.
+spec fn is_cut_in(text: Str, word: Word, offset: Size) -> Bool {
+  word.start < offset < word.end
+    and text.slice(word.start, word.end) is some(written)
+    and units.may_cut(written, offset - word.start)
+}
 
 // The offsets that are in a stretch of the text, or at either end of it.
 spec fn within(offsets: [Size], start: Int, end: Int) -> [Size] {

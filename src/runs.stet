@@ -22,10 +22,15 @@ pub spec fn make_up(word: [u8], marker: [u8], runs: [Run]) -> Bool {
     and last.end == word.size
 }
 
+pub spec fn may_cut_between(word: Str, run: [Unit]) -> Bool {
+  every at in 1..run.size { units.may_cut(word, run[at].start) }
+}
+
 // Returns the word's runs, in order.
 pub fn of_word(word: Str, marker: Str) -> List<Run> {
   proved require not marker.is_empty()
   claim make_up(word, marker, result)
+  claim every run in result { may_cut_between(word, run.units) }
   claim every run in result {
     units.cover(run.units, run.start, run.end) and run.end <= word.size
   }
@@ -49,6 +54,9 @@ pub fn of_word(word: Str, marker: Str) -> List<Run> {
     invariant every later in 0..runs.size {
       every at in 0..later { runs[at].end < runs[later].start }
     }
+
+    invariant may_cut_between(word, run)
+      and every done in runs { may_cut_between(word, done.units) }
 
     var start = max(unit.start, run_start)
     if find_marker(word, unit, start, marker) is some(at) {

@@ -35,9 +35,24 @@ pub spec fn cover(units: [Unit], start: Int, end: Int) -> Bool {
     and (every unit in units { start <= unit.start and unit.end <= end })
 }
 
+// Whether `at` is reached from the start of the word, by reading whole visible characters.
+pub spec fn is_between_characters(word: Str, at: Int) -> Bool {
+  decreases max(at, 0)
+
+  at == 0 or any start in 0..min(at, word.size) {
+    character_end(word, start) == at and is_between_characters(word, start)
+  }
+}
+
+pub spec fn may_cut(word: Str, at: Int) -> Bool {
+  opaque
+  is_between_characters(word, at) and not escapes.is_inside(word, at)
+}
+
 // Returns units that cover the word, in order.
 pub fn split(word: Str) -> List<Unit> {
   claim cover(result, 0, word.size)
+  claim every unit in result { may_cut(word, unit.start) }
 
   units = split_as_written(word)
   if word.has('&') { join_as_decoded(word, units) } else { units }
@@ -51,12 +66,16 @@ pub fn single(word: Str, start: Size, end: Size) -> Unit {
 // Cuts the word at each boundary between visible characters that isn't inside an escape.
 fn split_as_written(word: Str) -> List<Unit> {
   claim cover(result, 0, word.size)
+  claim every unit in result { may_cut(word, unit.start) }
 
   var units = List<Unit>(), start = 0, escape_end = 0
   while start < word.size {
     invariant start <= word.size and cover(units, 0, start)
+    invariant is_between_characters(word, start)
+    invariant every unit in units { may_cut(word, unit.start) }
+    invariant escapes_end_by(word, start, escape_end)
 
-    end = start + unicode.first_graphemes(word[start..], 1).size
+    end = character_end(word, start) else panic("a character ends at a boundary")
     if start >= escape_end { units.push(unit_at(word, start)) }
     edit unit = units[units.size - 1]
     unit.end = end
@@ -64,8 +83,10 @@ fn split_as_written(word: Str) -> List<Unit> {
 
     // An escape can start inside a visible character, after a prefix such as U+0600.
     for at in start..end {
+      invariant escapes_end_by(word, at, escape_end)
+
       if word[at] is '%' | '&' and escapes.at_start(word[at..]) is some(escape) {
-        escape_end = at + escape.size()
+        escape_end = max(escape_end, at + escape.size())
       }
     }
 
@@ -73,6 +94,18 @@ fn split_as_written(word: Str) -> List<Unit> {
   }
 
   units
+}
+
+// Whether each escape that starts before `before` is over by `limit`.
+spec fn escapes_end_by(word: [u8], before: Int, limit: Int) -> Bool {
+  every start in 0..before {
+    every end in start..=word.size { end <= limit or not escapes.is_escape(word[start..end]) }
+  }
+}
+
+// Returns the end of the visible character at `start`, or none if that's inside a code point.
+fn character_end(word: Str, start: Size) -> Size? {
+  start + unicode.first_graphemes(try word.slice(start, word.size), 1).size
 }
 
 // Returns an empty unit that reads as the character or the escape at `start`.
@@ -101,7 +134,9 @@ fn first_char(text: Str) -> Char {
 // Joins the units that make one visible character once entities are decoded, such as "e&#x301;".
 fn join_as_decoded(word: Str, units: [Unit]) -> List<Unit> {
   proved require cover(units, 0, word.size)
+  proved require every unit in units { may_cut(word, unit.start) }
   claim cover(result, 0, word.size)
+  claim every unit in result { may_cut(word, unit.start) }
 
   var decoded = "", decoded_starts = List<Size>()
   for unit in units {

@@ -15,7 +15,7 @@ fn has_inner_space(marker: Str) -> Bool {
 }
 
 // Where the word that goes on from `at` ends: at the next breaking space that isn't in a marker.
-spec fn word_end(text: [u8], at: Size, marker: Str) -> Size {
+pub spec fn word_end(text: [u8], at: Size, marker: Str) -> Size {
   claim result >= at
   claim if at <= text.size { result <= text.size }
   decreases max(text.size - at, 0)
@@ -28,6 +28,11 @@ spec fn word_end(text: [u8], at: Size, marker: Str) -> Size {
   } else {
     word_end(text, at + size, marker)
   }
+}
+
+// Whether no printable ASCII character, such as an escape is made of, is next to the word.
+pub spec fn stands_apart(text: [u8], word: Word) -> Bool {
+  text.get(word.start - 1) is not some('!'..='~') and text.get(word.end) is not some('!'..='~')
 }
 
 // The words from `start` on, in order. There's an empty one between two spaces.
@@ -47,17 +52,23 @@ pub spec fn longer_than(text: [u8], from: Size, min_size: Int, marker: Str) -> [
 // inside a marker, as in "<wbr />", doesn't end a word, so that the marker can be recognized.
 pub fn next_longer_than(text: Str, from: Size, min_size: Int, marker: Str) -> Word? {
   proved require min_size >= 0
+  proved require from == 0 or word_end(text, from, marker) == from
   claim longer_than(text, from, min_size, marker) == match result {
     some(word) => [word] + longer_than(text, word.end, min_size, marker)
     none => []
   }
 
   claim if result is some(word) { from <= word.start < word.end }
+  claim if result is some(word) {
+    stands_apart(text, word) and word_end(text, word.end, marker) == word.end
+  }
 
   marker_has_space = has_inner_space(marker)
   var start = from, at = from
   while text.bytes.decode_char(at) is some((char, size)) {
     invariant from <= start <= at
+    invariant text.get(start - 1) is not some('!'..='~')
+      or (start == at and word_end(text, at, marker) == at)
     invariant word_end(text, start, marker) == word_end(text, at, marker)
     invariant longer_than(text, from, min_size, marker)
       == longer_than(text, start, min_size, marker)
