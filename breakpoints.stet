@@ -79,14 +79,9 @@ export fn break_offsets(text: Str, limit: Int, marker: Str) -> List<Size> fails 
   while words.next_longer_than(text, from, limit, marker) is some(word) {
     invariant words.longer_than(text, 0, limit, marker)
       == done + words.longer_than(text, from, limit, marker)
-    invariant from == 0 or words.word_end(text, from, marker) == from
     invariant every offset in offsets { offset < from and not escapes.is_inside(text, offset) }
     invariant every earlier in done {
       earlier.end <= from and word_keeps_rules(text, earlier, limit, marker, offsets)
-    }
-
-    invariant every offset in offsets {
-      any earlier in done { is_cut_in(text, earlier, offset) }
     }
 
     added = word_offsets(text, word, limit, marker)

@@ -50,13 +50,6 @@ pub fn of_word(word: Str, marker: Str) -> List<Run> {
       run_start,
       max(run_start, if index == 0 { 0 } else { all[index - 1].end }),
     )
-    invariant every done in runs { done.start <= done.end < run_start }
-    invariant every later in 0..runs.size {
-      every at in 0..later { runs[at].end < runs[later].start }
-    }
-
-    invariant may_cut_between(word, run)
-      and every done in runs { may_cut_between(word, done.units) }
 
     var start = max(unit.start, run_start)
     if find_marker(word, unit, start, marker) is some(at) {

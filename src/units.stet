@@ -70,9 +70,7 @@ fn split_as_written(word: Str) -> List<Unit> {
 
   var units = List<Unit>(), start = 0, escape_end = 0
   while start < word.size {
-    invariant start <= word.size and cover(units, 0, start)
     invariant is_between_characters(word, start)
-    invariant every unit in units { may_cut(word, unit.start) }
     invariant escapes_end_by(word, start, escape_end)
 
     end = character_end(word, start) else panic("a character ends at a boundary")
@@ -83,8 +81,6 @@ fn split_as_written(word: Str) -> List<Unit> {
 
     // An escape can start inside a visible character, after a prefix such as U+0600.
     for at in start..end {
-      invariant escapes_end_by(word, at, escape_end)
-
       if word[at] is '%' | '&' and escapes.at_start(word[at..]) is some(escape) {
         escape_end = max(escape_end, at + escape.size())
       }

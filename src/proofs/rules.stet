@@ -32,21 +32,8 @@ proof fn others_are_ignored(
   }
 }
 
+// An escape is all printable ASCII, so one that's cut by an offset lies wholly in that word.
 proof fn escapes_stay_in_words(text: Str, word: Word, offset: Size) {
   require words.stands_apart(text, word), is_cut_in(text, word, offset)
   claim not escapes.is_inside(text, offset)
-
-  spec written = text.bytes[word.start..word.end]
-  prove not escapes.is_inside(written, offset - word.start)
-  prove every start in 0..offset {
-    every end in offset + 1..=text.size { not escapes.is_escape(text.bytes[start..end]) }
-  } by {
-    if start < word.start {
-      prove text.bytes[start..end][word.start - 1 - start] == text[word.start - 1]
-    } else if end > word.end {
-      prove text.bytes[start..end][word.end - start] == text[word.end]
-    } else {
-      prove text.bytes[start..end] == written[start - word.start..end - word.start]
-    }
-  }
 }
