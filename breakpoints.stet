@@ -50,25 +50,25 @@ export fn mark(text: Str, limit: Int, marker: Str) -> Text fails Problem {
 // Returns the byte offsets in `text` where `mark` inserts a marker, in ascending order.
 export fn break_offsets(text: Str, limit: Int, marker: Str) -> List<Size> fails Problem {
   claim fails == (limit < 1 or marker.is_empty())
-  claim if succeeds {
-    every word in words.longer_than(text, 0, limit, marker) {
-      word_keeps_rules(text, word, limit, marker, result)
-    }
-  }
+  spec long_words = words.longer_than(text, 0, limit, marker)
 
+  // Rules 1, 3 and 5: a run that fits gets no marker, and any other gets the cheapest set that
+  // keeps the limit. Measuring the units and scoring the places are only tested.
+  claim if succeeds { words_keep_rules(text, long_words, limit, marker, result) }
+
+  // Rules 2 and 3: a marker only goes between the visible characters of a long word.
   claim if succeeds {
     every offset in result {
-      any word in words.longer_than(text, 0, limit, marker) { is_cut_in(text, word, offset) }
+      any word in long_words { is_cut_in(text, word, offset) }
     }
   }
 
+  // Rule 2: nor does it go inside an escape. Names with no semicolon are only tested.
   claim if succeeds {
     every offset in result { not escapes.is_inside(text, offset) }
   }
 
-  claim if succeeds {
-    every at in 1..result.size { result[at - 1] < result[at] }
-  }
+  claim if succeeds { ascend(result) }
 
   if limit < 1 { fail :limit_below_one }
   if marker.is_empty() { fail :empty_marker }
@@ -77,25 +77,14 @@ export fn break_offsets(text: Str, limit: Int, marker: Str) -> List<Size> fails 
   var offsets = List<Size>(), from = 0
   spec var done = List<Word>()
   while words.next_longer_than(text, from, limit, marker) is some(word) {
-    invariant words.longer_than(text, 0, limit, marker)
-      == done + words.longer_than(text, from, limit, marker)
+    invariant long_words == done + words.longer_than(text, from, limit, marker)
     invariant every offset in offsets { offset < from and not escapes.is_inside(text, offset) }
-    invariant every earlier in done {
-      earlier.end <= from and word_keeps_rules(text, earlier, limit, marker, offsets)
-    }
+    invariant every earlier in done { earlier.end <= from }
+    invariant words_keep_rules(text, done, limit, marker, offsets)
 
     added = word_offsets(text, word, limit, marker)
-    prove every earlier in done {
-      word_keeps_rules(text, earlier, limit, marker, offsets + added)
-    } by {
-      others_are_ignored(text, earlier, limit, marker, [], offsets, added)
-    }
-
-    proof others_are_ignored(text, word, limit, marker, offsets, added, [])
-    prove every offset in added { not escapes.is_inside(text, offset) } by {
-      escapes_stay_in_words(text, word, offset)
-    }
-
+    proof one_more_word(text, done, word, limit, marker, offsets, added)
+    proof escapes_stay_in_words(text, word, added)
     offsets.append(added)
     spec done += [word]
     from = word.end
@@ -104,45 +93,29 @@ export fn break_offsets(text: Str, limit: Int, marker: Str) -> List<Size> fails 
   offsets
 }
 
+// Returns the offsets in `text` of one word's markers.
 fn word_offsets(text: Str, word: Word, limit: Int, marker: Str) -> List<Size> {
   proved require limit >= 1 and not marker.is_empty()
-  claim every offset in result { is_cut_in(text, word, offset) }
-  claim every at in 1..result.size { result[at - 1] < result[at] }
   claim word_keeps_rules(text, word, limit, marker, result)
+  claim every offset in result { is_cut_in(text, word, offset) }
+  claim ascend(result)
 
   all = runs.of_word(text[word.start..word.end], marker)
   var offsets = List<Size>()
-  for index, run in all {
-    invariant every offset in offsets {
-      index > 0 and word.start < offset < word.start + all[index - 1].end
-    }
-
+  for at, run in all {
+    invariant every offset in offsets { at > 0 and offset < word.start + all[at - 1].end }
     invariant every offset in offsets { is_cut_in(text, word, offset) }
-    invariant every at in 0..index {
-      run_keeps_rules(
-        all[at].units,
-        word.start,
-        limit,
-        within(offsets, word.start + all[at].start, word.start + all[at].end),
-      )
-    }
+    invariant runs_keep_rules(all[..at], word.start, limit, offsets)
 
     added = run_offsets(run, word.start, limit)
-    prove every at in 0..index {
-      within(offsets + added, word.start + all[at].start, word.start + all[at].end)
-        == within(offsets, word.start + all[at].start, word.start + all[at].end)
-    } by {
-      only_the_middle([], offsets, added, word.start + all[at].start, word.start + all[at].end)
-    }
-
-    proof only_the_middle(offsets, added, [], word.start + run.start, word.start + run.end)
-    prove within(offsets + added, word.start + run.start, word.start + run.end) == added
+    proof one_more_run(all[..at], run, word.start, limit, offsets, added)
     offsets.append(added)
   }
 
   offsets
 }
 
+// Returns the offsets of one run's markers, where its word starts at `base`.
 fn run_offsets(run: Run, base: Size, limit: Int) -> List<Size> {
   proved require limit >= 1 and units.cover(run.units, run.start, run.end)
   claim every offset in result { base + run.start < offset < base + run.end }
@@ -150,7 +123,7 @@ fn run_offsets(run: Run, base: Size, limit: Int) -> List<Size> {
     any at in 1..run.units.size { offset == base + run.units[at].start }
   }
 
-  claim every at in 1..result.size { result[at - 1] < result[at] }
+  claim ascend(result)
   claim run_keeps_rules(run.units, base, limit, result)
 
   breaks_in(run.units, limit).map(at => base + run.units[at].start)
@@ -161,7 +134,7 @@ fn breaks_in(run: [Unit], limit: Int) -> List<Size> {
   proved require limit >= 1
   claim if run.sum(unit => unit.length) <= limit { result.is_empty() }
   claim every at in result { 0 < at < run.size }
-  claim every at in 1..result.size { result[at - 1] < result[at] }
+  claim ascend(result)
   claim run.is_empty() or cheapest.is_allowed(columns_of(run), limit, result, run.size)
   claim if length_of(run) > limit { is_best(run, limit, result) }
 

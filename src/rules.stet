@@ -2,6 +2,10 @@
 
 part of breakpoints
 
+spec fn ascend(offsets: [Size]) -> Bool {
+  every at in 1..offsets.size { offsets[at - 1] < offsets[at] }
+}
+
 // Whether the offset is inside the word, but not inside one of its visible characters or escapes.
 spec fn is_cut_in(text: Str, word: Word, offset: Size) -> Bool {
   word.start < offset < word.end
@@ -9,25 +13,28 @@ spec fn is_cut_in(text: Str, word: Word, offset: Size) -> Bool {
     and units.may_cut(written, offset - word.start)
 }
 
-// The offsets that are in a stretch of the text, or at either end of it.
-spec fn within(offsets: [Size], start: Int, end: Int) -> [Size] {
-  offsets.filter(offset => start <= offset <= end)
+// The offsets that are in a run, or at either end of it.
+spec fn within(offsets: [Size], base: Int, run: Run) -> [Size] {
+  offsets.filter(offset => base + run.start <= offset <= base + run.end)
 }
 
-// Whether each run of a word keeps the rules, given the offsets of all the markers in the text.
+spec fn words_keep_rules(text: Str, all: [Word], limit: Int, marker: Str, offsets: [Size]) -> Bool {
+  every word in all { word_keeps_rules(text, word, limit, marker, offsets) }
+}
+
 spec fn word_keeps_rules(text: Str, word: Word, limit: Int, marker: Str, offsets: [Size]) -> Bool {
   opaque
-  runs_in(text, word, marker) is some(all) and every run in all {
-    run_keeps_rules(
-      run.units,
-      word.start,
-      limit,
-      within(offsets, word.start + run.start, word.start + run.end),
-    )
+  runs_in(text, word, marker) is some(all) and runs_keep_rules(all, word.start, limit, offsets)
+}
+
+// `base` is where the runs' word starts in the text.
+spec fn runs_keep_rules(all: [Run], base: Int, limit: Int, offsets: [Size]) -> Bool {
+  every run in all {
+    run_keeps_rules(run.units, base, limit, within(offsets, base, run))
   }
 }
 
-// `offsets` has just the run's own markers, and `base` is where its word starts.
+// Here `offsets` has just the run's own markers.
 spec fn run_keeps_rules(run: [Unit], base: Int, limit: Int, offsets: [Size]) -> Bool {
   opaque
   if length_of(run) <= limit { return offsets.is_empty() }
@@ -44,6 +51,8 @@ spec fn stand_before(offsets: [Size], run: [Unit], base: Int, chosen: [Size]) ->
     and every index, at in chosen { 0 < at < run.size and offsets[index] == base + run[at].start }
 }
 
+// Whether each piece is within the limit or is a single unit, and no other such set of breaks is
+// cheaper, or as cheap and later.
 spec fn is_best(run: [Unit], limit: Int, chosen: [Size]) -> Bool {
   opaque
   run.size > 0
@@ -54,6 +63,7 @@ spec fn is_best(run: [Unit], limit: Int, chosen: [Size]) -> Bool {
     and cheapest.is_unbeaten(columns_of(run), places.costs(run, kinds.of_run(run)), limit, chosen)
 }
 
+// Only claims call this. It's none if the call wouldn't return, which `word_keeps_rules` rules out.
 fn runs_in(text: Str, word: Word, marker: Str) -> List<Run>? {
   if marker.is_empty() { return none }
   runs.of_word(try text.slice(word.start, word.end), marker)

@@ -2,10 +2,35 @@
 
 part of breakpoints
 
-proof fn only_the_middle(before: [Size], middle: [Size], after: [Size], start: Int, end: Int) {
-  require every offset in before { offset < start }
-  require every offset in after { offset > end }
-  claim within(before + middle + after, start, end) == within(middle, start, end)
+proof fn only_its_own(before: [Size], own: [Size], after: [Size], base: Int, run: Run) {
+  require every offset in before { offset < base + run.start }
+  require every offset in after { offset > base + run.end }
+  claim within(before + own + after, base, run) == within(own, base, run)
+}
+
+proof fn one_more_run(
+  done: [Run],
+  run: Run,
+  base: Int,
+  limit: Int,
+  offsets: [Size],
+  added: [Size],
+) {
+  require runs_keep_rules(done, base, limit, offsets),
+    run_keeps_rules(run.units, base, limit, added)
+  require every earlier in done { earlier.end < run.start }
+  require every offset in offsets { offset < base + run.start }
+  require every offset in added { base + run.start < offset < base + run.end }
+  claim runs_keep_rules(done + [run], base, limit, offsets + added)
+
+  prove every earlier in done {
+    within(offsets + added, base, earlier) == within(offsets, base, earlier)
+  } by {
+    only_its_own([], offsets, added, base, earlier)
+  }
+
+  only_its_own(offsets, added, [], base, run)
+  prove within(offsets + added, base, run) == added
 }
 
 proof fn others_are_ignored(
@@ -24,16 +49,40 @@ proof fn others_are_ignored(
 
   if runs_in(text, word, marker) is some(all) {
     prove every run in all {
-      within(before + own + after, word.start + run.start, word.start + run.end)
-        == within(own, word.start + run.start, word.start + run.end)
+      within(before + own + after, word.start, run) == within(own, word.start, run)
     } by {
-      only_the_middle(before, own, after, word.start + run.start, word.start + run.end)
+      only_its_own(before, own, after, word.start, run)
     }
   }
 }
 
+proof fn one_more_word(
+  text: Str,
+  done: [Word],
+  word: Word,
+  limit: Int,
+  marker: Str,
+  offsets: [Size],
+  added: [Size],
+) {
+  require words_keep_rules(text, done, limit, marker, offsets)
+  require word_keeps_rules(text, word, limit, marker, added)
+  require every earlier in done { earlier.end <= word.start }
+  require every offset in offsets { offset < word.start }
+  require every offset in added { offset > word.start }
+  claim words_keep_rules(text, done + [word], limit, marker, offsets + added)
+
+  prove every earlier in done {
+    word_keeps_rules(text, earlier, limit, marker, offsets + added)
+  } by {
+    others_are_ignored(text, earlier, limit, marker, [], offsets, added)
+  }
+
+  others_are_ignored(text, word, limit, marker, offsets, added, [])
+}
+
 // An escape is all printable ASCII, so one that's cut by an offset lies wholly in that word.
-proof fn escapes_stay_in_words(text: Str, word: Word, offset: Size) {
-  require words.stands_apart(text, word), is_cut_in(text, word, offset)
-  claim not escapes.is_inside(text, offset)
+proof fn escapes_stay_in_words(text: Str, word: Word, offsets: [Size]) {
+  require words.stands_apart(text, word), every offset in offsets { is_cut_in(text, word, offset) }
+  claim every offset in offsets { not escapes.is_inside(text, offset) }
 }
