@@ -19,5 +19,5 @@
 - An entity is what a browser would decode in a page's text. So `&madeup;` can be split, but `&nbsp` and `&#47` can't, even with no semicolon, and nor can the `&reg` of `&region`.
 - A visible character that's written with entities, such as `e&#x301;`, is one unit.
 - Each `%XX` is a unit. The escapes of one encoded character, such as `%C3%A9`, are only parted if the limit leaves no other way. The same goes for a break beside a no-break space or a word joiner.
-- An escape is scored as what it stands for, so `%2F` and `&#x2F;` are slashes.
+- An escape is scored as what it stands for, so `%2F` and `&#x2F;` are slashes. But a name with no semicolon, even `&nbsp`, is scored as it's written, since it's more often the start of a parameter.
 - Among equally cheap sets of breaks, the one whose last break is latest wins, and so on backward.

@@ -133,6 +133,7 @@ test "a marker still counts when a stray accent or prefix clings to it" {
 }
 
 test "what clings to a marker still counts toward the limit" {
+  expect mark("a\u{600}&shy;b", 2, "&shy;") == "a\u{600}&shy;b"
   expect mark("a&shy;\u{301}bc", 2, "&shy;") == "a&shy;\u{301}b&shy;c"
   expect mark("ab\u{600}&shy;\u{301}c", 2, "&shy;") == "ab&shy;\u{600}&shy;\u{301}c"
 }

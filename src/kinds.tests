@@ -16,10 +16,14 @@ test kind {
   "../src/main.c"                      => :path
   ".cache.old/fonts"                   => :path
   "v1.2/notes"                         => :path
+  "conf.d/site"                        => :path
+  "v1.20/notes"                        => :path
   "node_modules/@types/index.ts"       => :path
   `C:\Users\ann`                       => :path
   "parseHttpHeader"                    => :identifier
   "MAX_RETRY_COUNT"                    => :identifier
+  "dry-run"                            => :identifier
+  "a&regName"                          => :identifier
   "std::vector"                        => :identifier
   "java.util.List"                     => :identifier
   "großeÄnderung"                      => :identifier

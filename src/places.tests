@@ -18,6 +18,7 @@ test place {
   "page|?q"      => :before_query
   "a=1|&amp;b"   => :before_query
   "a=1|&region"  => :before_query
+  "10|&nbspkm"   => :before_query
   "ann|@example" => :before_at
   "example|.com" => :before_dot
   "std::|vector" => :after_separator
@@ -30,11 +31,16 @@ test place {
   "XML|Parser"   => :between_words
   "utf8|Decoder" => :between_words
   "sha|256"      => :beside_number
+  "256|bit"      => :beside_number
   "usr|/bin"     => :wrong_side
+  "red|,green"   => :wrong_side
+  "ann@|example" => :wrong_side
+  "dry|-run"     => :wrong_side
   "example.|com" => :wrong_side
   "max|_size"    => :wrong_side
   "wo|rd"        => :inside_word
   "UR|Ls"        => :inside_word
+  "AB|CDe"       => :inside_word
   "12|34"        => :inside_word
   "&times|tamp"  => :inside_word
   "w|ord"        => :stranding_letter
@@ -47,6 +53,7 @@ test place {
   "f(|x)"        => :stranding_mark
   "%C3|%A9"      => :last_resort
   "10\u{a0}|km"  => :last_resort
+  "10&nbsp;|km"  => :last_resort
   "10|&nbsp;km"  => :last_resort
 }
 

@@ -52,6 +52,15 @@ test "an escape is as long as it's written, and reads as what it stands for" {
   expect split("%41%C3%A9").map(unit => unit.is_continuation) == [false, false, true]
 }
 
+test "every percent escape is one unit, which reads as its byte or as a letter" {
+  for byte in 0..256 {
+    units = split("%{byte.hex(2)}")
+    expect units.size == 1
+    expect Int(units[0].first) == if byte < 128 { byte } else { Int(encoded_letter) }
+    expect units[0].is_continuation == (byte / 64 == 2)
+  }
+}
+
 test "the units cover any word" (word: Text) {
   expect split(word).map(unit => word[unit.start..unit.end]).join("") == word
   expect split(word).all(unit => unit.start < unit.end and unit.length > 0)
