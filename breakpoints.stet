@@ -80,6 +80,8 @@ export fn break_offsets(text: Str, limit: Int, marker: Str) -> List<Size> fails 
     invariant long_words == done + words.longer_than(text, from, limit, marker)
     invariant every offset in offsets { offset < from and not escapes.is_inside(text, offset) }
     invariant every earlier in done { earlier.end <= from }
+
+    // The words that are done keep the rules, since later markers all fall after them.
     invariant words_keep_rules(text, done, limit, marker, offsets)
 
     added = word_offsets(text, word, limit, marker)

@@ -2,12 +2,6 @@
 
 part of breakpoints
 
-proof fn only_its_own(before: [Size], own: [Size], after: [Size], base: Int, run: Run) {
-  require every offset in before { offset < base + run.start }
-  require every offset in after { offset > base + run.end }
-  claim within(before + own + after, base, run) == within(own, base, run)
-}
-
 proof fn one_more_run(
   done: [Run],
   run: Run,
@@ -25,11 +19,8 @@ proof fn one_more_run(
 
   prove every earlier in done {
     within(offsets + added, base, earlier) == within(offsets, base, earlier)
-  } by {
-    only_its_own([], offsets, added, base, earlier)
   }
 
-  only_its_own(offsets, added, [], base, run)
   prove within(offsets + added, base, run) == added
 }
 
@@ -46,14 +37,6 @@ proof fn others_are_ignored(
   require every offset in after { offset > word.end }
   require word_keeps_rules(text, word, limit, marker, own)
   claim word_keeps_rules(text, word, limit, marker, before + own + after)
-
-  if runs_in(text, word, marker) is some(all) {
-    prove every run in all {
-      within(before + own + after, word.start, run) == within(own, word.start, run)
-    } by {
-      only_its_own(before, own, after, word.start, run)
-    }
-  }
 }
 
 proof fn one_more_word(
@@ -74,8 +57,6 @@ proof fn one_more_word(
 
   prove every earlier in done {
     word_keeps_rules(text, earlier, limit, marker, offsets + added)
-  } by {
-    others_are_ignored(text, earlier, limit, marker, [], offsets, added)
   }
 
   others_are_ignored(text, word, limit, marker, offsets, added, [])
