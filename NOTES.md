@@ -15,7 +15,7 @@
 - A run ends at Unicode whitespace or a zero-width space. A no-break space, an entity such as `&#32;`, a hyphen and a soft hyphen don't end one, unless that's the marker.
 - A character that isn't drawn, such as a soft hyphen, still counts as 1.
 - Text that looks like the marker isn't a break if it's only part of one unit, like the `;` of `&amp;`. But an accent after a marker, or a prefix such as U+0600 before it, doesn't hide it.
-- Marking a text again adds nothing, unless the marker can itself become part of a unit, as `;`, a digit or a zero-width non-joiner can.
+- Marking a text again adds nothing, unless the marker can overlap itself, as `--` can, or become part of a unit, as `;`, a digit or a zero-width non-joiner can.
 - An entity is what a browser would decode in a page's text. So `&madeup;` can be split, but `&nbsp` and `&#47` can't, even with no semicolon, and nor can the `&reg` of `&region`.
 - A visible character that's written with entities, such as `e&#x301;`, is one unit.
 - Each `%XX` is a unit. The escapes of one encoded character, such as `%C3%A9`, are only parted if the limit leaves no other way. The same goes for a break beside a no-break space or a word joiner.

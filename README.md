@@ -40,13 +40,21 @@ Each place in a long run has a cost that depends on the kind of token, and the s
 Time is linear in the size of the text, whatever the limit. We measured about 300 MB a second on prose, and 5 to 10 MB a second on text that's all long tokens. It also needs about 100 bytes of memory for each character of the longest run.
 
 ## What's proved
-These hold for every call that returns:
-- Deleting the inserted markers restores the text exactly.
+A *run* is the text between two breaking spaces or markers, and a *unit* is one visible character, percent escape or entity. These hold for the whole text, in every call that returns:
+- Deleting the inserted markers restores the text exactly. `mark` puts them just where `break_offsets` says, and never two in one place.
 - A call fails exactly when the limit is below 1 or the marker is empty.
-- Once a run has been split into units and measured, it gets no breaks if it fits. Otherwise its breaks fall between units, and each piece is within the limit or is a single unit.
-- Given the cost of each place, no other set of breaks that keeps the limit is cheaper.
+- No marker lands inside a percent escape, a numeric entity or a named entity with its semicolon. Nor does one land inside a visible character of a word, as it's written.
+- A word ends at Unicode whitespace other than a no-break space, or at a zero-width space. One with no more bytes than the limit gets no marker. Each longer one is divided into runs and units with nothing left out, and its runs are only parted where it has the marker's text.
+- A run whose units' lengths add up to no more than the limit gets no marker. In any other, each piece between markers is within the limit or is a single unit.
+- Given the cost of each place, no other set of breaks that keeps the limit is cheaper. Among those that are as cheap, the one whose last break is latest wins, and so on backward.
+
+The claims are on `break_offsets` and `mark`, and [src/rules.stet](src/rules.stet) defines their terms. They take Stet's `unicode` and `html` libraries at their word on where a visible character ends and which names HTML has. So do the tests.
 
 ## What's only tested
-- Finding the runs, splitting them into units, measuring those, and turning the chosen breaks into offsets. So for a whole text, it's tests that show that the limit is kept, that short words are untouched, and that no marker lands inside a character, an escape or an entity. They check generated text against separately written rules.
-- Recognizing the kind of token, scoring the places, and settling ties.
-- That a call returns, in linear time and without a panic. Some indexes and sums are checked at run time.
+- That a unit is no bigger than it has to be, and that its length is right. The proofs of the limit and of runs that fit take both as given.
+- That no marker lands inside a name with no semicolon, such as `&nbsp`, or inside a visible character that's written with entities, such as `e&#x301;`.
+- Which text counts as a marker that's already there, even if it has a space in it, and that marking twice adds nothing.
+- Recognizing the kind of token, and scoring the places. Each cost has a test, and so does the rule that an encoded character or a no-break space is only broken at as a last resort.
+- That a call returns, in linear time and without a panic. Some indexes, sums and character boundaries are checked at run time.
+
+The tests in [tests/](tests) check generated texts with eleven markers against separately written rules. They also compare the breaks with a slow, plain choice of the cheapest, which shares the package's costs.
