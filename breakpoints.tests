@@ -80,6 +80,13 @@ test "a percent-encoded character stays whole if it fits" {
   expect mark("%E6%97%A5", 6, "|") == "%E6%97|%A5"
 }
 
+test "an escape that continues no character can start a piece" {
+  (expected, limit) =
+    each(("https://example.com/|%A9copyright", 20), (`C:\Windows\|%ACCOUNT%\|bin`, 12))
+
+  expect remarked(expected, limit) == expected
+}
+
 test "a no-break space doesn't end a run, and is only broken at as a last resort" {
   expect mark("abcd\u{a0}efgh", 5, "|") == "ab|cd\u{a0}ef|gh"
   expect mark("a\u{a0}b", 2, "|") == "a\u{a0}|b"
