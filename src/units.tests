@@ -61,6 +61,15 @@ test "every percent escape is one unit, which reads as its byte or as a letter" 
   }
 }
 
+test "only the later bytes of an encoded character continue it" (char: Char, stray: u8) {
+  character = "{char}".bytes.map(byte => "%{byte.hex(2)}").join("")
+  lone = "%{stray.hex(2)}"
+  continues = List.filled_by(char.utf8_size(), at => at > 0)
+  expect split(character + lone).map(unit => unit.is_continuation) == continues + [false]
+  expect split("{lone}a{character}")[2..].map(unit => unit.is_continuation) == continues
+  expect not split("%F0a{lone}")[2].is_continuation
+}
+
 test "the units cover any word" (word: Text) {
   expect split(word).map(unit => word[unit.start..unit.end]).join("") == word
   expect split(word).all(unit => unit.start < unit.end and unit.length > 0)

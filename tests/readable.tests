@@ -1,0 +1,40 @@
+// Checks that generated tokens break where a reader would want, without looking at the costs.
+
+import breakpoints
+import random
+
+fn pick(edit rng: random.Rng, spaced: Str) -> Text {
+  choices = spaced.split(' ').list()
+  choices[rng.below(choices.size)]
+}
+
+// Letters, and escapes of any bytes beyond ASCII, whether or not they make whole characters.
+fn name(edit rng: random.Rng) -> Text {
+  var text = ""
+  for _ in 0..=rng.below(3) {
+    byte = 0x80 + rng.below(0x80)
+    text.add(pick(edit rng, "a src components %{byte.hex(2)} %C3%A9"))
+  }
+
+  text
+}
+
+// Checks that a token is only broken between its pieces, at each limit that they all fit.
+fn expect_whole(pieces: [Text]) {
+  token = pieces.join("")
+  var ends = List<Int>()
+  for piece in pieces { ends.push((ends.last() else 0) + piece.size) }
+
+  for limit in (pieces.map(piece => piece.size).max() else 1)..token.size {
+    misplaced = breakpoints.break_offsets(token, limit, "|").filter(at => not ends.has(at))
+    expect misplaced.map(at => "{token[..at]}|{token[at..]}") == []
+  }
+}
+
+test "a path whose names fit is only broken after its slashes" (seed: u64) {
+  var rng = random.new(seed), pieces = List<Text>()
+  slash = pick(edit rng, `/ \ %2F &#x2F;`)
+  for _ in 0..=rng.below(6) { pieces.push(name(edit rng) + slash) }
+  pieces.push(name(edit rng))
+  expect_whole(pieces)
+}
