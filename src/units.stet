@@ -116,8 +116,25 @@ fn unit_at(word: Str, start: Size) -> Unit {
     some(:bare_name(size)) => (Char('&'), Char(rest[size - 1]))
   }
 
-  is_continuation = escape is some(:percent(0x80..=0xbf))
+  is_continuation = escape is some(:percent(0x80..=0xbf)) and is_unfinished(word[..start])
   Unit { start, end: start, length: 0, first, last, is_continuation }
+}
+
+// Whether the text ends with the escapes of a UTF-8 character that has more bytes to come.
+fn is_unfinished(text: Str) -> Bool {
+  for seen in 1..=3 {
+    written = text.slice(text.size - 3 * seen, text.size) else return false
+    some(:percent(byte)) = escapes.at_start(written) else return false
+    match byte {
+      0x80..=0xbf => continue
+      0xc2..=0xdf => return seen < 2
+      0xe0..=0xef => return seen < 3
+      0xf0..=0xf4 => return true
+      else => return false
+    }
+  }
+
+  false
 }
 
 fn twice(char: Char) -> (Char, Char) { (char, char) }

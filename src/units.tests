@@ -57,7 +57,8 @@ test "every percent escape is one unit, which reads as its byte or as a letter" 
     units = split("%{byte.hex(2)}")
     expect units.size == 1
     expect Int(units[0].first) == if byte < 128 { byte } else { Int(encoded_letter) }
-    expect units[0].is_continuation == (byte / 64 == 2)
+    expect not units[0].is_continuation
+    expect split("%C3%{byte.hex(2)}")[1].is_continuation == (byte / 64 == 2)
   }
 }
 
