@@ -31,6 +31,17 @@ test "the kind of token decides between the same two places" {
   expect mark("/my_notes.txt", 10, "|") == "/my_|notes.txt"
 }
 
+test "a relative path breaks after its slashes, as any other does" {
+  (expected, limit) = each(
+    ("../../../../|components/Button", 20),
+    ("../../../../|../src/a", 13),
+    (`..\..\..\|packages\|Newtonsoft`, 12),
+    ("packages/|../../../..", 12),
+  )
+
+  expect remarked(expected, limit) == expected
+}
+
 test "a word that fits is untouched" {
   text = each(
     "",
