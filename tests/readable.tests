@@ -8,8 +8,11 @@ fn pick(edit rng: random.Rng, spaced: Str) -> Text {
   choices[rng.below(choices.size)]
 }
 
-// Letters, and escapes of any bytes beyond ASCII, whether or not they make whole characters.
+// The parent folder, or else letters and escapes of any bytes beyond ASCII, whether or not they
+// make whole characters.
 fn name(edit rng: random.Rng) -> Text {
+  if rng.below(2) == 0 { return pick(edit rng, ".. .. %2E%2E") }
+
   var text = ""
   for _ in 0..=rng.below(3) {
     byte = 0x80 + rng.below(0x80)
