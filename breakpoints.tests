@@ -36,7 +36,7 @@ test "a relative path breaks after its slashes, as any other does" {
     ("../../../../|components/Button", 20),
     ("../../../../|../src/a", 13),
     (`..\..\..\|packages\|Newtonsoft`, 12),
-    ("packages/|../../../..", 12),
+    ("packages/../|../../..", 12),
   )
 
   expect remarked(expected, limit) == expected

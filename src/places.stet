@@ -40,8 +40,7 @@ pub fn costs(run: [Unit], kind: Kind) -> List<u16> {
   require run.size > 0
 
   // A break outside these would leave only punctuation on one side of it.
-  first = run.find_where(unit => class_of(unit.first).is_content()) else 0
-  last = run.find_last_where(unit => class_of(unit.last).is_content()) else run.size
+  (first, last) = outermost_names(run) else (0, run.size)
 
   var scored: List<u16> = [0]
   for at in 1..run.size {
@@ -53,6 +52,27 @@ pub fn costs(run: [Unit], kind: Kind) -> List<u16> {
   scored.push(0)
   scored
 }
+
+// Returns the indexes of the first and the last unit that are more than punctuation.
+fn outermost_names(run: [Unit]) -> (Int, Int)? {
+  var first = 0, last = run.size - 1
+  while first <= last and not is_in_name(run, first) { first += 1 }
+  while first < last and not is_in_name(run, last) { last -= 1 }
+  if first <= last { (first, last) } else { none }
+}
+
+fn is_in_name(run: [Unit], at: Int) -> Bool {
+  is_content_at(run, at) or is_parent_folder(run, at) or is_parent_folder(run, at - 1)
+}
+
+// Whether a path's ".." starts at `at`. It's beside a slash, and isn't part of an ellipsis.
+fn is_parent_folder(run: [Unit], at: Int) -> Bool {
+  if class_at(run, at) is not some(:dot) or class_at(run, at + 1) is not some(:dot) { return false }
+  sides = [class_at(run, at - 1), class_at(run, at + 2)]
+  sides.any(side => side is some(:slash)) and not sides.any(side => side is some(:dot))
+}
+
+fn class_at(run: [Unit], at: Int) -> Class? { class_of((try run.get(at)).last) }
 
 fn place_before(run: [Unit], at: Int) -> Place {
   require 0 < at < run.size
@@ -88,7 +108,7 @@ fn is_lower_at(run: [Unit], at: Int) -> Bool {
 }
 
 fn is_content_at(run: [Unit], at: Int) -> Bool {
-  run.get(at) is some(unit) and class_of(unit.last).is_content()
+  class_at(run, at) is some(class) and class.is_content()
 }
 
 // The first row that matches wins.

@@ -88,7 +88,21 @@ test class_of {
 }
 
 test "punctuation at either end stays with the token" {
-  (run, at) = parse(each("/|usr/bin", "--|verbose", "example.com|.", "(a/b/|)", "really|?!"))
+  (run, at) = parse(
+    each(
+      "/|usr/bin",
+      "--|verbose",
+      "example.com|.",
+      "(a/b/|)",
+      "really|?!",
+      "a/b/|...",
+      ".../|a/b",
+      "./|a",
+      "(|../a)",
+      "a/../|)",
+      "wait|..",
+    )
+  )
   expect costs(run, :path)[at] == Place.stranding_mark.path
 }
 
