@@ -42,6 +42,19 @@ test "a relative path breaks after its slashes, as any other does" {
   expect remarked(expected, limit) == expected
 }
 
+test "a quote stays with what it quotes" {
+  (expected, limit) = each(
+    ("'/usr/|local/'", 12),
+    ("‘/usr/|local/’", 12),
+    ("`/usr/|local/`", 12),
+    ("&#39;/usr/|local/&#39;", 20),
+    ("'https://example.com/|docs/'.", 26),
+    (`join("red",|"green")`, 12),
+  )
+
+  expect remarked(expected, limit) == expected
+}
+
 test "a word that fits is untouched" {
   text = each(
     "",
