@@ -72,14 +72,29 @@ fn is_parent_folder(run: [Unit], at: Int) -> Bool {
   sides.any(side => side is some(:slash)) and not sides.any(side => side is some(:dot))
 }
 
-fn class_at(run: [Unit], at: Int) -> Class? { class_of((try run.get(at)).last) }
+fn class_at(run: [Unit], at: Int) -> Class? { class_in_run(run, at, (try run.get(at)).last) }
+
+// Returns the class of `char`, which the unit at `at` reads as. A quote's depends on its neighbors.
+fn class_in_run(run: [Unit], at: Int, char: Char) -> Class {
+  if char is not '\'' | '’' | '"' | '`' { return class_of(char) }
+  before = run.get(at - 1).map(unit => class_of(unit.last)) else :separator
+  after = run.get(at + 1).map(unit => class_of(unit.first)) else :separator
+
+  // An apostrophe is part of its word.
+  if before.is_content() and after.is_content() and char != '"' { return :caseless }
+
+  can_open = not before.is_content() and after is not :closing | :separator | :dot
+  can_close = not after.is_content() and before is not :opening | :separator
+  if can_open == can_close { return class_of(char) }
+  if can_open { :opening } else { :closing }
+}
 
 fn place_before(run: [Unit], at: Int) -> Place {
   require 0 < at < run.size
 
   if run[at].is_continuation { return :last_resort }
-  left = class_of(run[at - 1].last)
-  right = class_of(run[at].first)
+  left = class_in_run(run, at - 1, run[at - 1].last)
+  right = class_in_run(run, at, run[at].first)
 
   // This keeps "//", "::", "__" and "://" together.
   is_doubled = not left.is_content() and left is not :glue and run[at - 1].last == run[at].first
@@ -165,7 +180,7 @@ fn class_of(char: Char) -> Class {
     '.' => :dot
     '<' => :opening
     '>' => :closing
-    '\'' | '’' => :caseless  // An apostrophe is part of its word.
+    '`' => :separator
     '\u{a0}' | '\u{2007}' | '\u{2011}' | '\u{202f}' | '\u{2060}' | '\u{feff}' => :glue
     else => class_of_category(unicode.category(char))
   }

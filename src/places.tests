@@ -51,6 +51,14 @@ test place {
   "std:|:vector" => :stranding_mark
   "node-|>next"  => :stranding_mark
   "f(|x)"        => :stranding_mark
+  "do|n't"       => :inside_word
+  "don|'t"       => :inside_word
+  "we’|re"       => :inside_word
+  "x=|'a'"       => :after_separator
+  "x='|a'"       => :stranding_mark
+  "'a|'+b"       => :stranding_mark
+  "','|.join"    => :before_dot
+  `5"|x`         => :after_separator
   "%C3|%A9"      => :last_resort
   "10\u{a0}|km"  => :last_resort
   "10&nbsp;|km"  => :last_resort
@@ -68,8 +76,9 @@ test class_of {
   '٣'        => :digit
   '日'       => :caseless
   '👩'       => :caseless
-  '\''       => :caseless
-  '’'        => :caseless
+  '\''       => :separator
+  '`'        => :separator
+  '’'        => :closing
   '#'        => :query
   '‿'        => :underscore
   '–'        => :hyphen
