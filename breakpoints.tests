@@ -104,6 +104,11 @@ test "a percent-encoded character stays whole if it fits" {
   expect mark("%E6%97%A5", 6, "|") == "%E6%97|%A5"
 }
 
+test "an escaped line break or tab is a better place than the middle of a word" {
+  expected = each("firstline%0A|secondline", "firstline&#10;|secondline", "firstline%09|secondline")
+  expect remarked(expected, 16) == expected
+}
+
 test "an escape that continues no character can start a piece" {
   (expected, limit) =
     each(("https://example.com/|%A9copyright", 20), (`C:\Windows\|%ACCOUNT%\|bin`, 12))
