@@ -67,3 +67,15 @@ test "a token breaks the same whichever quotes it has" (seed: u64, limit: Limit)
   (opening, closing) = each(("'", "'"), ("\"", "\""), ("`", "`"), ("‘", "’"), ("“", "”"))
   expect marked_with_quotes(text, limit, opening, closing) == breakpoints.mark(text, limit, "|")
 }
+
+test "words that fit are only broken after the escaped spaces between them" {
+  // These are the characters that would end a run if they weren't escaped. Browsers read "&#133;"
+  // as an ellipsis, which does as well.
+  for code in u32(0)..=0x3000 {
+    char = Char.of(code) else continue
+    if breakpoints.mark("a{char}b", 1, "<wbr>").contains("<wbr>") { continue }
+    var spaces: List<Text> = ["&#{code};", "&#x{code.hex(1)};"]
+    if code < 0x80 { spaces.push("%{code.hex(2)}") }
+    for space in spaces { expect_whole(["first{space}", "second{space}", "third"]) }
+  }
+}
