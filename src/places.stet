@@ -3,6 +3,7 @@
 import unicode
 import ./kinds { Kind }
 import ./units { Unit }
+import ./words
 
 // What a break costs, by its place and the kind of token. A break inside a word costs more than
 // any two of the rows above it, so a word that fits stays whole unless that strands punctuation.
@@ -182,6 +183,7 @@ fn class_of(char: Char) -> Class {
     '>' => :closing
     '`' => :separator
     '\u{a0}' | '\u{2007}' | '\u{2011}' | '\u{202f}' | '\u{2060}' | '\u{feff}' => :glue
+    _ if words.is_breaking_space(char) => :separator  // A run only has one if it's escaped.
     else => class_of_category(unicode.category(char))
   }
 }
@@ -194,6 +196,6 @@ table class_of_category(category: unicode.Category) -> Class {
   :dash_punctuation                         => :hyphen
   :open_punctuation or :initial_punctuation => :opening
   :close_punctuation or :final_punctuation  => :closing
-  :other_punctuation or :math_symbol or :space_separator => :separator
+  :other_punctuation or :math_symbol        => :separator
   else                                      => :caseless
 }

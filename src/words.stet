@@ -89,7 +89,7 @@ pub fn next_longer_than(text: Str, from: Size, min_size: Int, marker: Str) -> Wo
   if at - start > min_size { Word { start, end: at } } else { none }
 }
 
-fn is_breaking_space(char: Char) -> Bool {
+pub fn is_breaking_space(char: Char) -> Bool {
   claim result == ends_word(char)
 
   match char {
