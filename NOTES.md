@@ -1,8 +1,13 @@
 # Notes
 ## Open questions about the spec
-- **What does the limit count?** We count visible characters (Unicode graphemes) as they're written. So a wide Chinese character is 1, `%20` is 3 and `&amp;` is 5. Nothing says whether the text will be shown as HTML, and this count keeps the limit either way, but a word can be marked that would have fitted once its entities were decoded.
+- **What does the limit count?** We count visible characters (Unicode graphemes) as they're written. So a wide Chinese character is 1, `%20` is 3 and `&amp;` is 5. Nothing says whether the text will be shown as HTML, and this count is never too low for either. But a word can be marked that would have fitted once its entities were decoded: at 12, `&quot;Hello&quot;` is broken inside "Hello".
+- **Should the caller say whether the text is HTML?** We don't ask, and never split what's one character in either reading. That can put rule 2 before rule 1. `e&#x301;&#x301;…` is one unit, however long it is as plain text. So is a whole row of flags after half a flag that's written as an entity, since the two readings pair them differently. And `&#x25;20` can be split, though a page shows it as `%20`.
 - **What if the text already contains the marker?** We keep it, and count it as a break. Deleting every marker would then delete that one too, so `break_offsets` says which were inserted.
 - **Can the text have HTML tags?** The spec only names entities, so we take it that it can't. A tag is treated as ordinary text, and may be split.
+- **Is a visible character just a Unicode grapheme?** We take it that it is. So a marker can part a conjunct that Unicode doesn't count as one, as in Kannada `ನ್ನ` or Sinhala `ශ්‍රී`, though only where a word has to be split.
+- **Are words that are joined by no-break spaces short words?** We treat them as one run, and split a word before we break beside such a space, as in `ht·tp&nbsp;and&nbsp;ft·p`. But `&nbsp` with no semicolon is a good place to break, as any `&` is.
+- **Should a soft hyphen be a good place to break?** It's scored as a letter, so a long word that has them can be split between them. A marker beside one might lose its hyphen.
+- **Should a marker be refused if it can't always be recognized again?** We accept `--`, `;` and a zero-width non-joiner, though marking twice with them can add more.
 
 ## Rules that must always hold
 1. No unbroken run is longer than my limit, unless it's a single indivisible unit.
@@ -19,5 +24,6 @@
 - An entity is what a browser would decode in a page's text. So `&madeup;` can be split, but `&nbsp` and `&#47` can't, even with no semicolon, and nor can the `&reg` of `&region`.
 - A visible character that's written with entities, such as `e&#x301;`, is one unit.
 - Each `%XX` is a unit. The escapes of one encoded character, such as `%C3%A9`, are only parted if the limit leaves no other way. The same goes for a break beside a no-break space or a word joiner.
-- An escape is scored as what it stands for, so `%2F` and `&#x2F;` are slashes. But a name with no semicolon, even `&nbsp`, is scored as it's written, since it's more often the start of a parameter.
+- An escape is scored as what it stands for, so `%2F` and `&#x2F;` are slashes, and `%0A` is a space. But a percent escape beyond ASCII is scored as a letter, even in `%C2%A0`. And a name with no semicolon, even `&nbsp`, is scored as it's written, since it's more often the start of a parameter.
+- Punctuation at either end of a token stays with it, and so does a bracket or a quote with what it holds, even if a word has to be split for that. The `..` of a path counts as a name. A straight quote or a backtick opens or closes according to its neighbors, and a single one between letters is an apostrophe.
 - Among equally cheap sets of breaks, the one whose last break is latest wins, and so on backward.

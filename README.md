@@ -22,7 +22,7 @@ fn main() {
 | `mark(text, limit, marker)` | The text with markers in it. |
 | `break_offsets(text, limit, marker)` | The byte offsets in `text` where `mark` puts them, in order. |
 
-Both fail with `:limit_below_one` or `:empty_marker`. The limit counts visible characters as they're written, so `é` is 1, `%20` is 3 and `&amp;` is 5. Only a single visible character, percent escape or HTML entity can exceed it.
+Both fail with `:limit_below_one` or `:empty_marker`. The limit counts visible characters as they're written, so `é` is 1, `%20` is 3 and `&amp;` is 5. Only a single visible character, percent escape or HTML entity can exceed it, or several that overlap, as in `%41` with an accent on it. [NOTES.md](NOTES.md) has the cases where that can be long.
 
 To get the text back, delete the marker at each offset, from first to last. A plain `marked.replace(marker, "")` does the same if the text had no marker of its own, and the marker can't overlap itself, as `aba` can.
 
@@ -40,21 +40,21 @@ Each place in a long run has a cost that depends on the kind of token, and the s
 Time is linear in the size of the text, whatever the limit. We measured about 300 MB a second on prose, and 5 to 10 MB a second on text that's all long tokens. It also needs about 100 bytes of memory for each character of the longest run.
 
 ## What's proved
-A *run* is the text between two breaking spaces or markers, and a *unit* is one visible character, percent escape or entity. These hold for the whole text, in every call that returns:
+A *run* is the text between two breaking spaces or markers, and a *unit* is one visible character, percent escape or entity, or several that overlap. These hold for the whole text, in every call that returns:
 - Deleting the inserted markers restores the text exactly. `mark` puts them just where `break_offsets` says, and never two in one place.
 - A call fails exactly when the limit is below 1 or the marker is empty.
 - No marker lands inside a percent escape, a numeric entity or a named entity with its semicolon. Nor does one land inside a visible character of a word, as it's written.
-- A word ends at Unicode whitespace other than a no-break space, or at a zero-width space. One with no more bytes than the limit gets no marker. Each longer one is divided into runs and units with nothing left out, and its runs are only parted where it has the marker's text.
+- A word ends at Unicode whitespace other than a no-break space, or at a zero-width space, unless that's inside a marker such as `<wbr />`. One with no more bytes than the limit gets no marker. Each longer one is divided into runs and units with nothing left out, and its runs are only parted where it has the marker's text.
 - A run whose units' lengths add up to no more than the limit gets no marker. In any other, each piece between markers is within the limit or is a single unit.
 - Given the cost of each place, no other set of breaks that keeps the limit is cheaper. Among those that are as cheap, the one whose last break is latest wins, and so on backward.
 
 The claims are on `break_offsets` and `mark`, and [src/rules.stet](src/rules.stet) defines their terms. They take Stet's `unicode` and `html` libraries at their word on where a visible character ends and which names HTML has. So do the tests.
 
 ## What's only tested
-- That a unit is no bigger than it has to be, and that its length is right. The proofs of the limit and of runs that fit take both as given.
+- That a unit is no bigger than it has to be, and that its length is right. The proofs of the limit and of runs that fit take both as given, so they wouldn't notice if a whole word were taken for one unit.
 - That no marker lands inside a name with no semicolon, such as `&nbsp`, or inside a visible character that's written with entities, such as `e&#x301;`.
 - Which text counts as a marker that's already there, even if it has a space in it, and that marking twice adds nothing.
-- Recognizing the kind of token, and scoring the places. Each cost has a test, and so does the rule that an encoded character or a no-break space is only broken at as a last resort.
+- Recognizing the kind of token, and scoring the places. Each cost has a test, and so does the rule that an encoded character or a no-break space is only broken at as a last resort. Generated tokens check that a path whose names fit is only broken after its slashes, and that the style of its quotes makes no difference.
 - That a call returns, in linear time and without a panic. Some indexes, sums and character boundaries are checked at run time.
 
 The tests in [tests/](tests) check generated texts with eleven markers against separately written rules. They also compare the breaks with a slow, plain choice of the cheapest, which shares the package's costs.

@@ -22,7 +22,7 @@ fn tokens(seed: u64) -> Text {
 
 data Choice { cost: Int, latest_first: List<Size> }
 
-// The runs, their units and their lengths come from rules.tests. Only the costs are the package's.
+// The runs, their units and their lengths come from ./helpers. Only the costs are the package's.
 fn plain_offsets(text: Str, limit: Int) -> List<Size> {
   var offsets = List<Size>()
   for (start, end) in runs(text, []) {
