@@ -1,13 +1,8 @@
 # Notes
 ## Open questions about the spec
-- **What does the limit count?** We count visible characters (Unicode graphemes) as they're written. So a wide Chinese character is 1, `%20` is 3 and `&amp;` is 5. Nothing says whether the text will be shown as HTML, and this count is never too low for either. But a word can be marked that would have fitted once its entities were decoded: at 12, `&quot;Hello&quot;` is broken inside "Hello".
-- **Should the caller say whether the text is HTML?** We don't ask, and never split what's one character in either reading. That can put rule 2 before rule 1. `e&#x301;&#x301;…` is one unit, however long it is as plain text. So is a whole row of flags after half a flag that's written as an entity, since the two readings pair them differently. And `&#x25;20` can be split, though a page shows it as `%20`.
-- **What if the text already contains the marker?** We keep it, and count it as a break. Deleting every marker would then delete that one too, so `break_offsets` says which were inserted.
-- **Can the text have HTML tags?** The spec only names entities, so we take it that it can't. A tag is treated as ordinary text, and may be split.
 - **Is a visible character just a Unicode grapheme?** We take it that it is. So a marker can part a conjunct that Unicode doesn't count as one, as in Kannada `ನ್ನ` or Sinhala `ශ්‍රී`, though only where a word has to be split.
 - **Are words that are joined by no-break spaces short words?** We treat them as one run, and split a word before we break beside such a space, as in `ht·tp&nbsp;and&nbsp;ft·p`. But `&nbsp` with no semicolon is a good place to break, as any `&` is.
 - **Should a soft hyphen be a good place to break?** It's scored as a letter, so a long word that has them can be split between them. A marker beside one might lose its hyphen.
-- **Should a marker be refused if it can't always be recognized again?** We accept `--`, `;` and a zero-width non-joiner, though marking twice with them can add more.
 
 ## Rules that must always hold
 1. No unbroken run is longer than my limit, unless it's a single indivisible unit.
@@ -17,10 +12,14 @@
 5. Of all the sets of breaks that keep those rules, I get the cheapest.
 
 ## Other rules
+- `mark` and `break_offsets` count visible characters (Unicode graphemes) as they're written. So a wide Chinese character is 1, `%20` is 3 and `&amp;` is 5. A word can be marked that would have fitted once its entities were decoded: at 12, `&quot;Hello&quot;` is broken inside "Hello".
+- They take text without tags. A tag is treated as ordinary text, and may be split.
+- They don't ask whether the text is HTML, and never split what's one character in either reading, even where that leaves a long unit. `e&#x301;&#x301;…` is one unit, however long it is as plain text. So is a whole row of flags after half a flag that's written as an entity, since the two readings pair them differently. But `&#x25;20` can be split, though a page shows it as `%20`.
+- A marker that's already in the text is kept, and counts as a break. Deleting every marker would delete that one too, so `break_offsets` says which were inserted.
 - A run ends at Unicode whitespace or a zero-width space. A no-break space, an entity such as `&#32;`, a hyphen and a soft hyphen don't end one, unless that's the marker.
 - A character that isn't drawn, such as a soft hyphen, still counts as 1.
 - Text that looks like the marker isn't a break if it's only part of one unit, like the `;` of `&amp;`. But an accent after a marker, or a prefix such as U+0600 before it, doesn't hide it.
-- Marking a text again adds nothing, unless the marker can overlap itself, as `--` can, or become part of a unit, as `;`, a digit or a zero-width non-joiner can.
+- Marking a text again adds nothing, unless the marker can overlap itself, as `--` can, or become part of a unit, as `;`, a digit or a zero-width non-joiner can. Such markers are still accepted.
 - An entity is what a browser would decode in a page's text. So `&madeup;` can be split, but `&nbsp` and `&#47` can't, even with no semicolon, and nor can the `&reg` of `&region`.
 - A visible character that's written with entities, such as `e&#x301;`, is one unit.
 - Each `%XX` is a unit. The escapes of one encoded character, such as `%C3%A9`, are only parted if the limit leaves no other way. The same goes for a break beside a no-break space or a word joiner.
