@@ -121,6 +121,14 @@ test "a no-break space doesn't end a run, and is only broken at as a last resort
   expect mark("a\u{a0}b", 2, "|") == "a\u{a0}|b"
 }
 
+test "a long word breaks after its author's soft hyphens" {
+  (written, limit) =
+    each(("Donau¬dampf¬schiff¬|fahrts¬gesell¬schaft", 20), ("Donau&shy;dampf&shy;|schiff", 22))
+
+  expected = written.replace("¬", "\u{ad}")
+  expect remarked(expected, limit) == expected
+}
+
 test "the marker is the caller's" {
   expect mark("see /usr/local/share/fonts", 12, "<wbr>") == "see /usr/local/<wbr>share/fonts"
   expect mark("ab/cd", 3, zero_width_space) == "ab/\u{200b}cd"
