@@ -68,6 +68,19 @@ test "a token breaks the same whichever quotes it has" (seed: u64, limit: Limit)
   expect marked_with_quotes(text, limit, opening, closing) == breakpoints.mark(text, limit, "|")
 }
 
+test "a token breaks the same with soft hyphens as with hyphens" (seed: u64, limit: Limit) {
+  var rng = random.new(seed), text = ""
+  for _ in 0..rng.below(16) {
+    text.add(pick(edit rng, "¬ ¬ ¬ ¬ - a schiff Name 42 / . www. @ _ , ( ) ' %20"))
+  }
+
+  // Each pair is written with the same number of characters.
+  (soft, hard) =
+    each(("\u{ad}", "-"), ("&shy;", "&#45;"), ("&#173;", "&#045;"), ("&#xAD;", "&#x2D;"))
+  expect breakpoints.mark(text.replace("¬", soft), limit, "|").replace(soft, hard)
+    == breakpoints.mark(text.replace("¬", hard), limit, "|")
+}
+
 test "words that fit are only broken after the escaped spaces between them" {
   // These are the characters that would end a run if they weren't escaped. Browsers read "&#133;"
   // as an ellipsis, which does as well.
