@@ -27,6 +27,7 @@ test place {
   "List|<Int>"   => :after_separator
   "max_|size"    => :after_underscore
   "dry-|run"     => :after_hyphen
+  "dry&shy;|run" => :after_hyphen
   "max|Size"     => :between_words
   "XML|Parser"   => :between_words
   "utf8|Decoder" => :between_words

@@ -109,9 +109,9 @@ fn unit_at(word: Str, start: Size) -> Unit {
   rest = word[start..]
   escape = escapes.at_start(rest)
   (first, last) = match escape {
-    none => twice(first_char(rest))
+    none => twice(reading_of(rest))
     some(:percent(byte)) => twice(if byte < 0x80 { Char(byte) } else { encoded_letter })
-    some(:entity(size)) => twice(first_char(html.unescape(rest[..size])))
+    some(:entity(size)) => twice(reading_of(html.unescape(rest[..size])))
     // This is far more often the start of a parameter, as in "&region=", so it reads as written.
     some(:bare_name(size)) => (Char('&'), Char(rest[size - 1]))
   }
@@ -139,9 +139,11 @@ fn is_unfinished(text: Str) -> Bool {
 
 fn twice(char: Char) -> (Char, Char) { (char, char) }
 
-fn first_char(text: Str) -> Char {
+// Returns the text's first character, with a soft hyphen read as the hyphen that it's drawn as.
+fn reading_of(text: Str) -> Char {
   var rest = text
-  rest.next_char() else panic("neither a unit nor what an entity stands for is empty")
+  char = rest.next_char() else panic("neither a unit nor what an entity stands for is empty")
+  if char == '\u{ad}' { '-' } else { char }
 }
 
 // Joins the units that make one visible character once entities are decoded, such as "e&#x301;".
