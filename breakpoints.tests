@@ -129,6 +129,13 @@ test "a long word breaks after its author's soft hyphens" {
   expect remarked(expected, limit) == expected
 }
 
+test "what a reader sees as one letter stays whole if it fits" {
+  (expected, limit) =
+    each(("ಅಂತರರಾ|ಷ್ಟ್ರೀಯ", 6), ("မင်္ဂလာ|ပါကမ္ဘာ", 5), ("ප්\u{200d}රජාතන්|ත්\u{200d}රවාදී", 6), ("ನ್|ನ", 1))
+
+  expect remarked(expected, limit) == expected
+}
+
 test "the marker is the caller's" {
   expect mark("see /usr/local/share/fonts", 12, "<wbr>") == "see /usr/local/<wbr>share/fonts"
   expect mark("ab/cd", 3, zero_width_space) == "ab/\u{200b}cd"
