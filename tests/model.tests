@@ -2,6 +2,7 @@
 // run.
 
 import breakpoints
+import html
 import random
 import unicode
 import ../src/kinds
@@ -17,6 +18,18 @@ fn tokens(seed: u64) -> Text {
   fragments = token_fragments.split(' ').list() + [" ", "\t"]
   var rng = random.new(seed), text = ""
   for _ in 0..rng.below(30) { text.add(fragments[rng.below(fragments.size)]) }
+  text
+}
+
+// Kannada, Gurmukhi, Sinhala and Burmese, among punctuation. Any character may be an entity.
+fn syllables(seed: u64) -> Text {
+  chars = "ನರ\u{ccd}\u{cbe}ਪਰ\u{a4d}ප\u{dca}\u{200d}\u{200c}မ\u{102c}\u{1038}\u{20dd}a/.:-\u{ad}".char_list()
+  var rng = random.new(seed), text = ""
+  for _ in 0..rng.below(30) {
+    char = chars[rng.below(chars.size)]
+    text.add(if rng.below(8) == 0 { "&#{Int(char)};" } else { "{char}" })
+  }
+
   text
 }
 
@@ -92,13 +105,23 @@ fn is_last_resort(text: Str, at: Int) -> Bool {
     or ["\u{a0}", "%A9", "%97", "%A5"].any(next => text[at..].starts_with(next))
 }
 
+// Whether a break here would be just after a joiner or a virama, or just before a combining mark.
+fn parts_letter(text: Str, at: Int) -> Bool {
+  before = html.unescape(text[..at])
+  next = html.unescape(text[at..]).char_list()[0]
+  ["\u{200d}", "\u{ccd}", "\u{a4d}"].any(joiner => before.ends_with(joiner))
+    or unicode.category(next).label.starts_with("M")
+}
+
 // This doesn't look at the costs, so it would notice a last resort that had become too cheap.
 test "a last resort is only taken where there's no other way" (seed: u64, limit: Limit) {
-  text = tokens(seed)
+  text = each(tokens(seed), syllables(seed))
   offsets = breakpoints.break_offsets(text, limit, "<wbr>")
   var others = List<Size>()
   for at in 0..text.size {
-    if may_break(text, at) and not is_last_resort(text, at) { others.push(at) }
+    if may_break(text, at) and not is_last_resort(text, at) and not parts_letter(text, at) {
+      others.push(at)
+    }
   }
 
   for (start, end) in runs(text, others) {
