@@ -1,6 +1,5 @@
 # Notes
 ## Open questions about the spec
-- **Is a visible character just a Unicode grapheme?** We take it that it is. So a marker can part a conjunct that Unicode doesn't count as one, as in Kannada `ನ್ನ` or Sinhala `ශ්‍රී`, though only where a word has to be split.
 - **Are words that are joined by no-break spaces short words?** We treat them as one run, and split a word before we break beside such a space, as in `ht·tp&nbsp;and&nbsp;ft·p`. But `&nbsp` with no semicolon is a good place to break, as any `&` is.
 
 ## Rules that must always hold
@@ -22,6 +21,7 @@
 - An entity is what a browser would decode in a page's text. So `&madeup;` can be split, but `&nbsp` and `&#47` can't, even with no semicolon, and nor can the `&reg` of `&region`.
 - A visible character that's written with entities, such as `e&#x301;`, is one unit.
 - Each `%XX` is a unit. The escapes of one encoded character, such as `%C3%A9`, are only parted if the limit leaves no other way. The same goes for a break beside a no-break space or a word joiner.
+- A visible character is a Unicode grapheme. But three more places are a last resort, so that conjuncts stay whole: just after a zero-width joiner, just after the virama of Kannada or Gurmukhi (U+0CCD, U+0A4D), and just before a combining mark. That holds for entities too, and even beside punctuation.
 - An escape is scored as what it stands for, so `%2F` and `&#x2F;` are slashes, and `%0A` is a space. But a percent escape beyond ASCII is scored as a letter, even in `%C2%A0`. And a name with no semicolon, even `&nbsp`, is scored as it's written, since it's more often the start of a parameter.
 - A soft hyphen is scored as a hyphen, also when it's written as an entity, and also in guessing the kind of token.
 - Punctuation at either end of a token stays with it, and so does a bracket or a quote with what it holds, even if a word has to be split for that. The `..` of a path counts as a name. A straight quote or a backtick opens or closes according to its neighbors, and a single one between letters is an apostrophe.

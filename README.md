@@ -37,6 +37,8 @@ Each place in a long run has a cost that depends on the kind of token, and the s
 | Identifier | Before `.`, after `::`, `_` or `-`, and then between words | 12 | `Abstract·Singleton·ProxyFactory·Bean` |
 | Anything else | After punctuation, such as `,` or `-` | 12 | `red,green,·blue` |
 
+A visible character is a Unicode grapheme, which can be less than a reader's letter. So these places are a last resort: just after a zero-width joiner, just after the virama of Kannada or Gurmukhi (U+0CCD, U+0A4D), and just before a combining mark. The rule goes no further, and any other conjunct that Unicode counts as several graphemes can be parted.
+
 Time is linear in the size of the text, whatever the limit. We measured about 300 MB a second on prose, and 5 to 10 MB a second on text that's all long tokens. It also needs about 100 bytes of memory for each character of the longest run.
 
 ## What's proved

@@ -93,7 +93,7 @@ fn class_in_run(run: [Unit], at: Int, char: Char) -> Class {
 fn place_before(run: [Unit], at: Int) -> Place {
   require 0 < at < run.size
 
-  if run[at].is_continuation { return :last_resort }
+  if parts_letter(run[at - 1], run[at]) { return :last_resort }
   left = class_in_run(run, at - 1, run[at - 1].last)
   right = class_in_run(run, at, run[at].first)
 
@@ -117,6 +117,15 @@ fn place_before(run: [Unit], at: Int) -> Place {
   } else {
     :inside_word
   }
+}
+
+// Whether a break between two units would part what a reader sees as one letter. Unicode ends a
+// grapheme after a zero-width joiner or the virama of Kannada or Gurmukhi, even in a conjunct, and
+// before some combining marks, such as Burmese vowels.
+fn parts_letter(left: Unit, right: Unit) -> Bool {
+  right.is_continuation
+    or left.ending is '\u{200d}' | '\u{ccd}' | '\u{a4d}'
+    or unicode.category(right.first) is :nonspacing_mark | :spacing_mark | :enclosing_mark
 }
 
 fn is_lower_at(run: [Unit], at: Int) -> Bool {

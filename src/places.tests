@@ -66,6 +66,14 @@ test place {
   "10|&nbsp;km"  => :last_resort
 }
 
+test "a conjunct is only parted as a last resort" {
+  expect place(each("ನ್|ನ", "ಕ&#xCCD;|ಷ", "ਪ੍|ਰ", "ප්\u{200d}|ර", "ප්&zwj;|ර", "ပ|ါ", "ပ|&#x102B;"))
+    == :last_resort
+
+  // The rule goes no further: not to other viramas, nor past a zero-width non-joiner.
+  expect place(each("මන්|තර", "அக்|காஅ", "ಮನ್\u{200c}|ನಮ")) == :inside_word
+}
+
 // The characters that the places above don't try.
 test class_of {
   'z'        => :lower

@@ -16,6 +16,8 @@ pub data Unit {
   // What it reads as from the left and from the right, so '/' for "%2F". Accents are left out.
   first: Char,
   last: Char,
+  // Its very last code point, even if that's an accent or a joiner, with any entity decoded.
+  ending: Char,
   // True for the later bytes of a percent-encoded character, such as the "%A9" of "%C3%A9".
   is_continuation: Bool = false,
 }
@@ -60,7 +62,14 @@ pub fn split(word: Str) -> List<Unit> {
 
 // Returns the bytes from `start` to `end` as one unit.
 pub fn single(word: Str, start: Size, end: Size) -> Unit {
-  Unit { ..unit_at(word[..end], start), end, length: unicode.grapheme_count(word[start..end]) }
+  written = word[start..end]
+  parts = split_as_written(written)
+  Unit {
+    ..unit_at(word[..end], start),
+    end,
+    length: unicode.grapheme_count(written),
+    ending: parts[parts.size - 1].ending,
+  }
 }
 
 // Cuts the word at each boundary between visible characters that isn't inside an escape.
@@ -83,9 +92,11 @@ fn split_as_written(word: Str) -> List<Unit> {
     for at in start..end {
       if word[at] is '%' | '&' and escapes.at_start(word[at..]) is some(escape) {
         escape_end = max(escape_end, at + escape.size())
+        if at > start { unit.ending = unit_at(word, at).ending }
       }
     }
 
+    if end > escape_end { unit.ending = last_char(word[start..end]) }
     start = end
   }
 
@@ -117,7 +128,7 @@ fn unit_at(word: Str, start: Size) -> Unit {
   }
 
   is_continuation = escape is some(:percent(0x80..=0xbf)) and is_unfinished(word[..start])
-  Unit { start, end: start, length: 0, first, last, is_continuation }
+  Unit { start, end: start, length: 0, first, last, ending: last, is_continuation }
 }
 
 // Whether the text ends with the escapes of a UTF-8 character that has more bytes to come.
@@ -144,6 +155,11 @@ fn reading_of(text: Str) -> Char {
   var rest = text
   char = rest.next_char() else panic("neither a unit nor what an entity stands for is empty")
   if char == '\u{ad}' { '-' } else { char }
+}
+
+fn last_char(text: Str) -> Char {
+  var rest = text
+  rest.next_back() else panic("a visible character isn't empty")
 }
 
 // Joins the units that make one visible character once entities are decoded, such as "e&#x301;".
@@ -174,6 +190,7 @@ fn join_as_decoded(word: Str, units: [Unit]) -> List<Unit> {
       edit previous = joined[joined.size - 1]
       previous.end = unit.end
       previous.length += unit.length
+      previous.ending = unit.ending
     }
   }
 

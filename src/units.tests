@@ -52,6 +52,19 @@ test "an escape is as long as it's written, and reads as what it stands for" {
   expect split("%41%C3%A9").map(unit => unit.is_continuation) == [false, false, true]
 }
 
+test "a unit ends with its last code point, however that's written" {
+  (word, ending) = each(
+    ("%2F", '/'),
+    ("e\u{301}", '\u{301}'),
+    ("e&#x301;", '\u{301}'),
+    ("&eacute;\u{200d}", '\u{200d}'),
+    ("\u{600}&lt;", '<'),
+  )
+
+  expect split(word).map(unit => unit.ending) == [ending]
+  expect single("<wbr>{word}", 5, 5 + word.size).ending == ending
+}
+
 test "every percent escape is one unit, which reads as its byte or as a letter" {
   for byte in 0..256 {
     units = split("%{byte.hex(2)}")
