@@ -121,6 +121,23 @@ test "a no-break space doesn't end a run, and is only broken at as a last resort
   expect mark("a\u{a0}b", 2, "|") == "a\u{a0}|b"
 }
 
+test "words that no-break spaces join are broken between, and not inside" {
+  (written, limit) = each(
+    ("Thank␣you␣for␣your␣|message.␣We␣will␣|write", 20),
+    ("Thank␣you␣for␣your␣message.␣We␣will␣write", 41),
+    ("http&nbsp;|and&nbsp;ftp", 14),
+    ("complete|&nbsp;it", 10),
+    ("Merci␣|beaucoup␣!␣Au␣|revoir", 15),
+    ("«␣oui␣»␣|dit␣Anne", 9),
+    ("the␣|e-mail␣|came", 9),
+    ("␣␣|Montgomery", 10),
+    ("Montgomery|␣", 10),
+  )
+
+  expected = written.replace("␣", "\u{a0}")
+  expect remarked(expected, limit) == expected
+}
+
 test "a long word breaks after its author's soft hyphens" {
   (written, limit) =
     each(("Donau¬dampf¬schiff¬|fahrts¬gesell¬schaft", 20), ("Donau&shy;dampf&shy;|schiff", 22))
