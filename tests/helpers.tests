@@ -1,5 +1,6 @@
 // Makes awkward texts, and says where they may break, using none of the package's own helpers.
 
+import breakpoints
 import html
 import random
 import unicode
@@ -33,6 +34,11 @@ pub const markers: List<Text> = [
 ]
 
 pub type Limit = Int where 1 <= it <= 14
+
+pub fn pick(edit rng: random.Rng, spaced: Str) -> Text {
+  choices = spaced.split(' ').list()
+  choices[rng.below(choices.size)]
+}
 
 pub fn awkward_text(seed: u64) -> Text {
   pieces = "{ascii_fragments} {entities} {other_fragments} {non_breaking}"
@@ -81,4 +87,16 @@ pub fn runs(text: Str, breaks: [Size]) -> List<(Int, Int)> {
   }
 
   found + [(start, at)]
+}
+
+// Checks that a token is only broken between its pieces, at each limit that they all fit.
+pub fn expect_whole(pieces: [Text]) {
+  token = pieces.join("")
+  var ends = List<Int>()
+  for piece in pieces { ends.push((ends.last() else 0) + piece.size) }
+
+  for limit in (pieces.map(unicode.grapheme_count).max() else 1)..token.size {
+    misplaced = breakpoints.break_offsets(token, limit, "|").filter(at => not ends.has(at))
+    expect misplaced.map(at => "{token[..at]}|{token[at..]}") == []
+  }
 }

@@ -2,12 +2,7 @@
 
 import breakpoints
 import random
-import ./helpers { Limit }
-
-fn pick(edit rng: random.Rng, spaced: Str) -> Text {
-  choices = spaced.split(' ').list()
-  choices[rng.below(choices.size)]
-}
+import ./helpers { Limit, expect_whole, pick }
 
 // The parent folder, or else letters and escapes of any bytes beyond ASCII, whether or not they
 // make whole characters.
@@ -21,18 +16,6 @@ fn name(edit rng: random.Rng) -> Text {
   }
 
   text
-}
-
-// Checks that a token is only broken between its pieces, at each limit that they all fit.
-fn expect_whole(pieces: [Text]) {
-  token = pieces.join("")
-  var ends = List<Int>()
-  for piece in pieces { ends.push((ends.last() else 0) + piece.size) }
-
-  for limit in (pieces.map(piece => piece.size).max() else 1)..token.size {
-    misplaced = breakpoints.break_offsets(token, limit, "|").filter(at => not ends.has(at))
-    expect misplaced.map(at => "{token[..at]}|{token[at..]}") == []
-  }
 }
 
 test "a path whose names fit is only broken after its slashes" (seed: u64) {
