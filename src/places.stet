@@ -9,21 +9,21 @@ import ./words
 // any two of the rows above it, so a word that fits stays whole unless that strands punctuation.
 // A last resort costs more than any two others, so it's only taken if there's no other way.
 table Place        | web_address: u16 | email_address: u16 | path: u16 | identifier: u16 | other: u16 {
-  after_slash      | 2                | 6                  | 2         | 6               | 6
-  before_query     | 2                | 4                  | 12        | 12              | 12
-  before_at        | 6                | 2                  | 12        | 6               | 6
-  before_dot       | 8                | 6                  | 10        | 2               | 10
-  after_separator  | 10               | 8                  | 10        | 2               | 4
-  after_underscore | 12               | 10                 | 6         | 4               | 6
+  after_slash      | 20               | 60                 | 20        | 60              | 60
+  before_query     | 20               | 40                 | 120       | 120             | 120
+  before_at        | 60               | 20                 | 120       | 60              | 60
+  before_dot       | 80               | 60                 | 100       | 20              | 100
+  after_separator  | 100              | 80                 | 100       | 20              | 40
+  after_underscore | 120              | 100                | 60        | 40              | 60
   // In an address, a hyphen at the end of a line looks as if the wrapper had added it.
-  after_hyphen     | 20               | 20                 | 8         | 4               | 4
-  between_words    | 16               | 16                 | 14        | 6               | 10
-  beside_number    | 30               | 30                 | 30        | 20              | 30
-  wrong_side       | 40               | 40                 | 40        | 40              | 40
-  inside_word      | 100              | 100                | 100       | 100             | 100
-  stranding_letter | 120              | 120                | 120       | 120             | 120
-  stranding_mark   | 150              | 150                | 150       | 150             | 150
-  last_resort      | 1000             | 1000               | 1000      | 1000            | 1000
+  after_hyphen     | 200              | 200                | 80        | 40              | 40
+  between_words    | 160              | 160                | 140       | 60              | 100
+  beside_number    | 300              | 300                | 300       | 200             | 300
+  wrong_side       | 400              | 400                | 400       | 400             | 400
+  inside_word      | 1000             | 1000               | 1000      | 1000            | 1000
+  stranding_letter | 1200             | 1200               | 1200      | 1200            | 1200
+  stranding_mark   | 1500             | 1500               | 1500      | 1500            | 1500
+  last_resort      | 10000            | 10000              | 10000     | 10000           | 10000
 }
 
 fn Place.cost(self, kind: Kind) -> u16 {

@@ -125,8 +125,8 @@ test "punctuation at either end stays with the token" {
 }
 
 test "each position gets a cost, by the kind of token" {
-  expect costs(units.split("a/b.c"), :path) == [0, 40, 2, 10, 40, 0]
-  expect costs(units.split("a/b.c"), :identifier) == [0, 40, 6, 2, 40, 0]
+  expect costs(units.split("a/b.c"), :path) == [0, 400, 20, 100, 400, 0]
+  expect costs(units.split("a/b.c"), :identifier) == [0, 400, 60, 20, 400, 0]
 }
 
 // What the break at the "|" costs in a web address, an email address, a path, an identifier and
@@ -137,21 +137,21 @@ fn costs_by_kind(marked: Str) -> List<u16> {
 }
 
 test costs_by_kind {
-  "usr/|bin"     => [2, 6, 2, 6, 6]
-  "page|?q"      => [2, 4, 12, 12, 12]
-  "ann|@example" => [6, 2, 12, 6, 6]
-  "example|.com" => [8, 6, 10, 2, 10]
-  "std::|vector" => [10, 8, 10, 2, 4]
-  "max_|size"    => [12, 10, 6, 4, 6]
-  "dry-|run"     => [20, 20, 8, 4, 4]
-  "max|Size"     => [16, 16, 14, 6, 10]
-  "sha|256"      => [30, 30, 30, 20, 30]
-  "usr|/bin"     => [40, 40, 40, 40, 40]
-  "wo|rd"        => [100, 100, 100, 100, 100]
-  "w|ord"        => [120, 120, 120, 120, 120]
-  "f(|x)"        => [150, 150, 150, 150, 150]
-  "10\u{a0}|km"  => [1000, 1000, 1000, 1000, 1000]
-  "10\u{a0}|."   => [1000, 1000, 1000, 1000, 1000]
+  "usr/|bin"     => [20, 60, 20, 60, 60]
+  "page|?q"      => [20, 40, 120, 120, 120]
+  "ann|@example" => [60, 20, 120, 60, 60]
+  "example|.com" => [80, 60, 100, 20, 100]
+  "std::|vector" => [100, 80, 100, 20, 40]
+  "max_|size"    => [120, 100, 60, 40, 60]
+  "dry-|run"     => [200, 200, 80, 40, 40]
+  "max|Size"     => [160, 160, 140, 60, 100]
+  "sha|256"      => [300, 300, 300, 200, 300]
+  "usr|/bin"     => [400, 400, 400, 400, 400]
+  "wo|rd"        => [1000, 1000, 1000, 1000, 1000]
+  "w|ord"        => [1200, 1200, 1200, 1200, 1200]
+  "f(|x)"        => [1500, 1500, 1500, 1500, 1500]
+  "10\u{a0}|km"  => [10000, 10000, 10000, 10000, 10000]
+  "10\u{a0}|."   => [10000, 10000, 10000, 10000, 10000]
 }
 
 // This holds whatever the numbers above are tuned to.
