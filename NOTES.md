@@ -1,11 +1,11 @@
 # Notes
 ## Open questions about the spec
-- **Are words that are joined by no-break spaces short words?** We treat them as one run, and split a word before we break beside such a space, as in `ht·tp&nbsp;and&nbsp;ft·p`. But `&nbsp` with no semicolon is a good place to break, as any `&` is.
+None.
 
 ## Rules that must always hold
 1. No unbroken run is longer than my limit, unless it's a single indivisible unit.
 2. A marker never lands inside a visible character, a percent escape or an HTML entity.
-3. Words that already fit are untouched.
+3. A word that fits my limit has no marker inside it, whatever kind of space is beside it.
 4. Taking out the inserted markers gives me back my text exactly.
 5. Of all the sets of breaks that keep those rules, I get the cheapest.
 
@@ -15,13 +15,17 @@
 - They don't ask whether the text is HTML, and never split what's one character in either reading, even where that leaves a long unit. `e&#x301;&#x301;…` is one unit, however long it is as plain text. So is a whole row of flags after half a flag that's written as an entity, since the two readings pair them differently. But `&#x25;20` can be split, though a page shows it as `%20`.
 - A marker that's already in the text is kept, and counts as a break. Deleting every marker would delete that one too, so `break_offsets` says which were inserted.
 - A run ends at Unicode whitespace or a zero-width space. A no-break space, an entity such as `&#32;`, a hyphen and a soft hyphen don't end one, unless that's the marker.
+- The no-break spaces are U+00A0, U+2007 and U+202F, written as themselves, as numeric entities, or as named ones with their semicolon. A run that fits gets no marker, even if it has them. In a longer one, a word is what lies between them. An accent on such a space, or a prefix such as U+06DD before it, counts as part of the space.
+- Punctuation that stands alone between them belongs to a word, along with the space that joins it: an opening bracket or quote to the word after it, and anything else to the word before it. So `merci !` is one word, and can be split where `merci` alone would fit. With no word on that side, the punctuation is a word itself. Signs such as `=` count as punctuation, but `€` and emoji don't. A straight quote with such a space on both sides doesn't open.
+- The best place in a run is just after the spaces between two words. The next best is just before them, but two breaks after spaces cost less than one before. Any other place beside such a space is a last resort: inside a word, between two spaces, or at either end of the run.
+- A word that doesn't fit is split at its cheapest places, as the kind of token that it would be alone.
 - A character that isn't drawn, such as a soft hyphen, still counts as 1.
 - Text that looks like the marker isn't a break if it's only part of one unit, like the `;` of `&amp;`. But an accent after a marker, or a prefix such as U+0600 before it, doesn't hide it.
 - Marking a text again adds nothing, unless the marker can overlap itself, as `--` can, or become part of a unit, as `;`, a digit or a zero-width non-joiner can. Such markers are still accepted.
 - An entity is what a browser would decode in a page's text. So `&madeup;` can be split, but `&nbsp` and `&#47` can't, even with no semicolon, and nor can the `&reg` of `&region`.
 - A visible character that's written with entities, such as `e&#x301;`, is one unit.
-- Each `%XX` is a unit. The escapes of one encoded character, such as `%C3%A9`, are only parted if the limit leaves no other way. The same goes for a break beside a no-break space or a word joiner.
-- A visible character is a Unicode grapheme. But three more places are a last resort, so that conjuncts stay whole: just after a zero-width joiner, just after the virama of Kannada or Gurmukhi (U+0CCD, U+0A4D), and just before a combining mark. That holds for entities too, and even beside punctuation.
+- Each `%XX` is a unit. The escapes of one encoded character, such as `%C3%A9`, are only parted if the limit leaves no other way. The same goes for a break beside a word joiner or a non-breaking hyphen.
+- A visible character is a Unicode grapheme. But three more places are a last resort, so that conjuncts stay whole: just after a zero-width joiner, just after the virama of Kannada or Gurmukhi (U+0CCD, U+0A4D), and just before a combining mark. That holds for entities too, and even beside punctuation or a no-break space.
 - An escape is scored as what it stands for, so `%2F` and `&#x2F;` are slashes, and `%0A` is a space. But a percent escape beyond ASCII is scored as a letter, even in `%C2%A0`. And a name with no semicolon, even `&nbsp`, is scored as it's written, since it's more often the start of a parameter.
 - A soft hyphen is scored as a hyphen, also when it's written as an entity, and also in guessing the kind of token.
 - Punctuation at either end of a token stays with it, and so does a bracket or a quote with what it holds, even if a word has to be split for that. The `..` of a path counts as a name. A straight quote or a backtick opens or closes according to its neighbors, and a single one between letters is an apostrophe.

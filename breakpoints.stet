@@ -12,8 +12,7 @@ part src/rules, src/proofs/rules
 
 import ./src/cheapest
 import ./src/escapes
-import ./src/kinds
-import ./src/places
+import ./src/joined
 import ./src/runs { Run }
 import ./src/splice
 import ./src/units { Unit }
@@ -143,7 +142,7 @@ fn breaks_in(run: [Unit], limit: Int) -> List<Size> {
   columns = columns_of(run)
   if columns[run.size] <= limit { return [] }
 
-  cheapest.breaks(columns, places.costs(run, kinds.of_run(run)), limit)
+  cheapest.breaks(columns, joined.costs(run, limit), limit)
 }
 
 // Returns the length of the run before each unit, and then its whole length.

@@ -116,9 +116,29 @@ test "an escape that continues no character can start a piece" {
   expect remarked(expected, limit) == expected
 }
 
-test "a no-break space doesn't end a run, and is only broken at as a last resort" {
-  expect mark("abcd\u{a0}efgh", 5, "|") == "ab|cd\u{a0}ef|gh"
-  expect mark("a\u{a0}b", 2, "|") == "a\u{a0}|b"
+test "a no-break space that isn't between two words is only broken at as a last resort" {
+  (written, limit) = each(
+    ("mer|ci␣!", 5),
+    ("«␣mer|ci", 5),
+    ("a␣|!", 2),
+    ("␣␣abc|defgh|ijk", 5),
+    ("abcde|fgh|ij␣", 5),
+    ("ab|␣␣␣|cd", 4),
+  )
+
+  expected = written.replace("␣", "\u{a0}")
+  expect remarked(expected, limit) == expected
+}
+
+test "what only looks like a no-break space doesn't part two words" {
+  (expected, limit) = each(
+    ("ab|cd\u{2060}ef|gh", 5),
+    ("ab|cd\u{2011}ef|gh", 5),
+    ("abcd%C2%A0e|fgh", 11),
+    ("abcd|&nbspefgh", 9),
+  )
+
+  expect remarked(expected, limit) == expected
 }
 
 test "words that no-break spaces join are broken between, and not inside" {
@@ -132,6 +152,12 @@ test "words that no-break spaces join are broken between, and not inside" {
     ("the␣|e-mail␣|came", 9),
     ("␣␣|Montgomery", 10),
     ("Montgomery|␣", 10),
+    ("abcd␣|efgh", 5),
+    ("a␣|b", 2),
+    ("—␣|Montgomery|␣(", 10),
+    ("ab\u{6dd}␣|cdef", 5),
+    ("mail␣ann.lee|@mail.example.com␣|now", 18),
+    ("see␣|/usr/|local/", 6),
   )
 
   expected = written.replace("␣", "\u{a0}")

@@ -31,7 +31,9 @@ pub fn of_run(run: [Unit]) -> Kind {
   if has_several_words(run[start..end]) { :identifier } else { :other }
 }
 
-fn is_surrounding(unit: Unit) -> Bool { surroundings.chars.any(char => char == unit.first) }
+fn is_surrounding(unit: Unit) -> Bool {
+  unit.is_no_break_space() or surroundings.chars.any(char => char == unit.first)
+}
 
 fn is_email_address(token: Str) -> Bool {
   (name, some(host)) = token.cut('@') else return false

@@ -11,6 +11,7 @@ test kind {
   "https:&#x2F;&#x2F;example.com"      => :web_address
   "ann.lee+news@example.co.uk"         => :email_address
   "&lt;ann@example.com&gt;."           => :email_address
+  "«&nbsp;ann@example.com&nbsp;»"      => :email_address
   "mailto:ann@example.com?subject=a/b" => :email_address
   "/usr/local/bin"                     => :path
   "../src/main.c"                      => :path

@@ -7,23 +7,30 @@ import ./words
 
 // What a break costs, by its place and the kind of token. A break inside a word costs more than
 // any two of the rows above it, so a word that fits stays whole unless that strands punctuation.
-// A last resort costs more than any two others, so it's only taken if there's no other way.
-table Place        | web_address: u16 | email_address: u16 | path: u16 | identifier: u16 | other: u16 {
-  after_slash      | 20               | 60                 | 20        | 60              | 60
-  before_query     | 20               | 40                 | 120       | 120             | 120
-  before_at        | 60               | 20                 | 120       | 60              | 60
-  before_dot       | 80               | 60                 | 100       | 20              | 100
-  after_separator  | 100              | 80                 | 100       | 20              | 40
-  after_underscore | 120              | 100                | 60        | 40              | 60
+// A last resort costs more than any two above it, so it's only taken if there's no other way.
+pub table Place     | web_address: u16 | email_address: u16 | path: u16 | identifier: u16 | other: u16 {
+  // These are beside the no-break spaces between two words. They're too cheap to affect where a
+  // long word is split. A line that starts with a space looks indented, so that costs over twice as
+  // much.
+  after_spaces      | 1                | 1                  | 1         | 1               | 1
+  before_spaces     | 3                | 3                  | 3         | 3               | 3
+  after_slash       | 20               | 60                 | 20        | 60              | 60
+  before_query      | 20               | 40                 | 120       | 120             | 120
+  before_at         | 60               | 20                 | 120       | 60              | 60
+  before_dot        | 80               | 60                 | 100       | 20              | 100
+  after_separator   | 100              | 80                 | 100       | 20              | 40
+  after_underscore  | 120              | 100                | 60        | 40              | 60
   // In an address, a hyphen at the end of a line looks as if the wrapper had added it.
-  after_hyphen     | 200              | 200                | 80        | 40              | 40
-  between_words    | 160              | 160                | 140       | 60              | 100
-  beside_number    | 300              | 300                | 300       | 200             | 300
-  wrong_side       | 400              | 400                | 400       | 400             | 400
-  inside_word      | 1000             | 1000               | 1000      | 1000            | 1000
-  stranding_letter | 1200             | 1200               | 1200      | 1200            | 1200
-  stranding_mark   | 1500             | 1500               | 1500      | 1500            | 1500
-  last_resort      | 10000            | 10000              | 10000     | 10000           | 10000
+  after_hyphen      | 200              | 200                | 80        | 40              | 40
+  between_words     | 160              | 160                | 140       | 60              | 100
+  beside_number     | 300              | 300                | 300       | 200             | 300
+  wrong_side        | 400              | 400                | 400       | 400             | 400
+  inside_word       | 1000             | 1000               | 1000      | 1000            | 1000
+  stranding_letter  | 1200             | 1200               | 1200      | 1200            | 1200
+  stranding_mark    | 1500             | 1500               | 1500      | 1500            | 1500
+  last_resort       | 10000            | 10000              | 10000     | 10000           | 10000
+  // This is in a word that fits. It's never taken, since breaking at both its ends costs less.
+  inside_short_word | 30000            | 30000              | 30000     | 30000           | 30000
 }
 
 fn Place.cost(self, kind: Kind) -> u16 {
@@ -52,6 +59,33 @@ pub fn costs(run: [Unit], kind: Kind) -> List<u16> {
 
   scored.push(0)
   scored
+}
+
+// Returns the place at `at`, which has a word on one side and the spaces between two on the other.
+pub fn beside_spaces(run: [Unit], at: Int) -> Place {
+  (left, right) = (run[at - 1], run[at])
+  is_after = left.is_no_break_space()
+  neighbor = if is_after { right.first } else { left.last }
+  if parts_letter(left, right) or class_of(neighbor) is :glue { return :last_resort }
+  if is_after { :after_spaces } else { :before_spaces }
+}
+
+// What lies between two no-break spaces. Punctuation that stands alone is `opening` if it's all
+// opening brackets and quotes, and is otherwise `trailing`.
+pub type Role = word | opening | trailing
+
+pub fn role_of(run: [Unit], start: Size, end: Size) -> Role {
+  var role = Role.word
+  for at in start..end {
+    if is_in_name(run, at) { return :word }
+
+    // A word joiner or an escaped space isn't in a name, but isn't punctuation either.
+    if role is not :trailing and unicode.is_punctuation_or_symbol(run[at].first) {
+      role = if class_at(run, at) is some(:opening) { :opening } else { :trailing }
+    }
+  }
+
+  role
 }
 
 // Returns the indexes of the first and the last unit that are more than punctuation.
@@ -125,7 +159,12 @@ fn place_before(run: [Unit], at: Int) -> Place {
 fn parts_letter(left: Unit, right: Unit) -> Bool {
   right.is_continuation
     or left.ending is '\u{200d}' | '\u{ccd}' | '\u{a4d}'
-    or unicode.category(right.first) is :nonspacing_mark | :spacing_mark | :enclosing_mark
+    or is_combining_mark(right.first)
+}
+
+// The first one is U+0300, so most text needs no lookup.
+fn is_combining_mark(char: Char) -> Bool {
+  char >= '\u{300}' and unicode.category(char) is :nonspacing_mark | :spacing_mark | :enclosing_mark
 }
 
 fn is_lower_at(run: [Unit], at: Int) -> Bool {
@@ -191,7 +230,8 @@ fn class_of(char: Char) -> Class {
     '<' => :opening
     '>' => :closing
     '`' => :separator
-    '\u{a0}' | '\u{2007}' | '\u{2011}' | '\u{202f}' | '\u{2060}' | '\u{feff}' => :glue
+    '\u{2011}' | '\u{2060}' | '\u{feff}' => :glue
+    _ if words.is_no_break_space(char) => :glue
     _ if words.is_breaking_space(char) => :separator  // A run only has one if it's escaped.
     else => class_of_category(unicode.category(char))
   }

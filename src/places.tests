@@ -74,6 +74,21 @@ test "a conjunct is only parted as a last resort" {
   expect place(each("මන්|තර", "அக்|காஅ", "ಮನ್\u{200c}|ನಮ")) == :inside_word
 }
 
+fn place_beside_spaces(marked: Str) -> Place {
+  (run, at) = parse(marked.replace("␣", "\u{a0}"))
+  beside_spaces(run, at)
+}
+
+test place_beside_spaces {
+  "a␣|b"         => :after_spaces
+  "a|␣b"         => :before_spaces
+  "a\u{2060}␣|b" => :after_spaces
+  "a\u{2060}|␣b" => :last_resort
+  "a␣|\u{2011}b" => :last_resort
+  "ಬಸ್|␣b"        => :last_resort
+  "a␣|\u{102c}"  => :last_resort
+}
+
 // The characters that the places above don't try.
 test class_of {
   'z'        => :lower
@@ -166,6 +181,8 @@ test "the places that README.md calls best cost less than the others" {
   }
 
   for other in Place.all {
+    if other is :after_spaces | :before_spaces { continue }
+    expect Place.after_spaces.cost(kind) < Place.before_spaces.cost(kind) < other.cost(kind)
     expect best.has(other) or best.all(place => place.cost(kind) < other.cost(kind))
   }
 }
@@ -177,6 +194,8 @@ test "two better breaks are cheaper than splitting a word, or than a last resort
       expect 2 * better.cost(kind) < Place.inside_word.cost(kind)
     }
 
-    if better is not :last_resort { expect 2 * better.cost(kind) < Place.last_resort.cost(kind) }
+    if better is not :last_resort | :inside_short_word {
+      expect 2 * better.cost(kind) < Place.last_resort.cost(kind)
+    }
   }
 }

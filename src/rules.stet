@@ -57,10 +57,9 @@ spec fn is_best(run: [Unit], limit: Int, chosen: [Size]) -> Bool {
   opaque
   run.size > 0
     and columns_of(run) returns _
-    and kinds.of_run(run) returns _
-    and places.costs(run, kinds.of_run(run)) returns _
+    and joined.costs(run, limit) returns _
     and cheapest.is_allowed(columns_of(run), limit, chosen, run.size)
-    and cheapest.is_unbeaten(columns_of(run), places.costs(run, kinds.of_run(run)), limit, chosen)
+    and cheapest.is_unbeaten(columns_of(run), joined.costs(run, limit), limit, chosen)
 }
 
 // Only claims call this. It's none if the call wouldn't return, which `word_keeps_rules` rules out.

@@ -3,6 +3,7 @@
 import html
 import unicode
 import ./escapes { Escape }
+import ./words
 
 // Stands for a byte of a percent-encoded character beyond ASCII, which is most often a letter.
 const encoded_letter: Char = 'ª'
@@ -20,6 +21,11 @@ pub data Unit {
   ending: Char,
   // True for the later bytes of a percent-encoded character, such as the "%A9" of "%C3%A9".
   is_continuation: Bool = false,
+}
+
+// It may have an accent on it, or follow a prefix such as U+06DD, the end of a verse in Arabic.
+pub fn Unit.is_no_break_space(self) -> Bool {
+  words.is_no_break_space(@first) or words.is_no_break_space(@ending)
 }
 
 // Whether a unit has some bytes, and no more visible characters than bytes.

@@ -92,9 +92,8 @@ pub fn next_longer_than(text: Str, from: Size, min_size: Int, marker: Str) -> Wo
 pub fn is_breaking_space(char: Char) -> Bool {
   claim result == ends_word(char)
 
-  match char {
-    '\u{200b}' => true  // The zero-width space isn't whitespace to Unicode.
-    '\u{a0}' | '\u{2007}' | '\u{202f}' => false  // These are the no-break spaces.
-    else => char.is_space()
-  }
+  // The zero-width space isn't whitespace to Unicode.
+  char == '\u{200b}' or (char.is_space() and not is_no_break_space(char))
 }
+
+pub fn is_no_break_space(char: Char) -> Bool { char is '\u{a0}' | '\u{2007}' | '\u{202f}' }

@@ -15,6 +15,11 @@ fn main() {
   shapes = [
     ("prose", "the quick brown fox jumps over "),
     ("addresses", "https://example.com/docs/getting-started?a=1&amp;b=%C3%A9 "),
+    ("joined prose", "the\u{a0}quick&nbsp;«\u{202f}fox\u{202f}»\u{a0}"),
+    ("joined punctuation", "!\u{a0}"),
+    ("no-break spaces", "\u{a0}"),
+    ("soft hyphens", "dampf\u{ad}"),
+    ("conjuncts", "ನ್"),
     ("one word", "a"),
     ("one path", "usr/"),
     ("ampersands", "&a"),

@@ -1,8 +1,11 @@
-// Joins known words with no-break spaces, and checks the breaks without looking at the costs.
+// Joins known words with no-break spaces, and checks where they're broken.
 
 import breakpoints
 import random
 import unicode
+import ../src/kinds
+import ../src/places
+import ../src/units
 import ./helpers { expect_whole, pick }
 
 type Limit = Int where 1 <= it <= 30
@@ -60,4 +63,26 @@ test "words that fit with their spaces are only broken after those" (seed: u64) 
   for _ in 0..=rng.below(8) { pieces.push(word(edit rng, names) + gap(edit rng)) }
   pieces.push(word(edit rng, names))
   expect_whole(pieces)
+}
+
+// What the breaks at these offsets would cost, if the token stood alone.
+fn cost_alone(token: Str, offsets: [Int]) -> Int {
+  run = units.split(token)
+  costs = places.costs(run, kinds.of_run(run))
+  offsets.sum(
+    offset => Int(costs[run.find_where(unit => unit.start == offset) else panic("no unit")])
+  )
+}
+
+test "a long word is split as cheaply among other words as it is alone" (seed: u64, limit: Limit) {
+  var rng = random.new(seed)
+  tokens = "{names} https://example.com/a-b?c=d ann.lee@mail.example.com /usr/my_files/ a.b_c-d"
+  before = word(edit rng, tokens) + gap(edit rng)
+  token = word(edit rng, tokens)
+  after = gap(edit rng) + word(edit rng, tokens)
+
+  offsets =
+    breakpoints.break_offsets(before + token + after, limit, "|").map(at => at - before.size)
+  expect cost_alone(token, offsets.filter(at => 0 < at < token.size))
+    == cost_alone(token, breakpoints.break_offsets(token, limit, "|").map(at => Int(at)))
 }

@@ -5,8 +5,7 @@ import breakpoints
 import html
 import random
 import unicode
-import ../src/kinds
-import ../src/places
+import ../src/joined
 import ../src/units
 import ./helpers { Limit, awkward_text, markers, may_break, runs, unmarked }
 
@@ -55,7 +54,7 @@ fn best_breaks(run: Str, limit: Int) -> List<Size> {
 
   run_units = units.split(run)
   expect run_units.map(unit => unit.start) + [run.size] == cuts
-  costs = places.costs(run_units, kinds.of_run(run_units))
+  costs = joined.costs(run_units, limit)
 
   // best[end] is the best way to get to cuts[end], and break there.
   var best: List<Choice> = [Choice { cost: 0, latest_first: [] }]
@@ -105,6 +104,26 @@ fn is_last_resort(text: Str, at: Int) -> Bool {
     or ["\u{a0}", "%A9", "%97", "%A5"].any(next => text[at..].starts_with(next))
 }
 
+// Returns the places that aren't a last resort. Only the words are the package's.
+fn ordinary_places(text: Str, limit: Int) -> List<Size> {
+  var found = List<Size>()
+  for (run_start, run_end) in runs(text, []) {
+    run = units.split(text[run_start..run_end])
+    words = joined.words_in(run)
+    for index, word in words {
+      (start, end) = (run_start + run[word.start].start, run_start + run[word.end - 1].end)
+      if index > 0 { found.push(start) }
+      if index + 1 < words.size { found.push(end) }
+      if unicode.grapheme_count(text[start..end]) <= limit { continue }
+      for at in start + 1..end {
+        if may_break(text, at) and not is_last_resort(text, at) { found.push(at) }
+      }
+    }
+  }
+
+  found.filter(at => not parts_letter(text, at))
+}
+
 // Whether a break here would be just after a joiner or a virama, or just before a combining mark.
 fn parts_letter(text: Str, at: Int) -> Bool {
   before = html.unescape(text[..at])
@@ -117,14 +136,7 @@ fn parts_letter(text: Str, at: Int) -> Bool {
 test "a last resort is only taken where there's no other way" (seed: u64, limit: Limit) {
   text = each(tokens(seed), syllables(seed))
   offsets = breakpoints.break_offsets(text, limit, "<wbr>")
-  var others = List<Size>()
-  for at in 0..text.size {
-    if may_break(text, at) and not is_last_resort(text, at) and not parts_letter(text, at) {
-      others.push(at)
-    }
-  }
-
-  for (start, end) in runs(text, others) {
+  for (start, end) in runs(text, ordinary_places(text, limit)) {
     if unicode.grapheme_count(text[start..end]) <= limit {
       expect not offsets.any(at => start < at < end)
     }

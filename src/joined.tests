@@ -1,0 +1,22 @@
+// Writes the run's words, with a plain space between them.
+fn words_of(written: Str) -> Text {
+  text = written.replace("␣", "\u{a0}")
+  run = units.split(text)
+  found = words_in(run).map(word => text[run[word.start].start..run[word.end - 1].end])
+  found.join(" ").replace("\u{a0}", "␣")
+}
+
+test words_of {
+  "␣␣"                   => ""
+  "␣a␣␣b-c␣"             => "a b-c"
+  "a&#160b&nbspc%C2%A0d" => "a b&nbspc%C2%A0d"
+  "a␣«␣(␣oui␣)␣»␣!␣b"    => "a «␣(␣oui␣)␣»␣! b"
+  "a␣(!)␣b␣=␣c"          => "a␣(!) b␣= c"
+  "a␣[␣…␣]␣b"            => "a [␣…␣] b"
+  "—␣a␣("                => "— a ("
+  `"␣a␣"`                => `"␣a␣"`
+  `a␣"␣b`                => `a␣" b`
+  "cd␣../␣10␣€␣👩"       => "cd ../ 10 € 👩"
+  "a␣\u{2060}␣&#32;␣b"   => "a \u{2060} &#32; b"
+  "a␣\u{301}b\u{6dd}␣c"  => "a b c"
+}
