@@ -52,7 +52,8 @@ export fn break_offsets(text: Str, limit: Int, marker: Str) -> List<Size> fails 
   spec long_words = words.longer_than(text, 0, limit, marker)
 
   // Rules 1, 3 and 5: a run that fits gets no marker, and any other gets the cheapest set that
-  // keeps the limit. Measuring the units and scoring the places are only tested.
+  // keeps the limit, with none inside a word that fits between no-break spaces. Measuring the
+  // units, finding those words and scoring the places are only tested.
   claim if succeeds { words_keep_rules(text, long_words, limit, marker, result) }
 
   // Rules 2 and 3: a marker only goes between the visible characters of a long word.
@@ -138,6 +139,7 @@ fn breaks_in(run: [Unit], limit: Int) -> List<Size> {
   claim ascend(result)
   claim run.is_empty() or cheapest.is_allowed(columns_of(run), limit, result, run.size)
   claim if length_of(run) > limit { is_best(run, limit, result) }
+  claim if length_of(run) > limit { spares_short_words(run, limit, result) }
 
   columns = columns_of(run)
   if columns[run.size] <= limit { return [] }

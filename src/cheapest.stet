@@ -50,6 +50,16 @@ pub spec fn is_unbeaten(columns: [Size], costs: [u16], limit: Int, chosen: [Size
   }
 }
 
+// Whether each break between two positions costs more than breaking at both of them.
+pub spec fn is_dear_between(costs: [u16], start: Int, end: Int) -> Bool {
+  0 <= start < end < costs.size
+    and every at in start + 1..end { costs[at] > costs[start] + costs[end] }
+}
+
+pub spec fn has_none_between(chosen: [Size], start: Int, end: Int) -> Bool {
+  every at in chosen { at <= start or at >= end }
+}
+
 // Returns the positions to break at, in order, so that each piece is within the limit or is a
 // single unit. Among equally cheap sets, it takes the one whose last break is latest, and so on
 // backward. It takes linear time, whatever the limit.
@@ -61,6 +71,13 @@ pub fn breaks(columns: [Size], costs: [u16], limit: Int) -> List<Size> {
   claim every at in result { 0 < at < end }
   claim is_allowed(columns, limit, result, end)
   claim is_unbeaten(columns, costs, limit, result)
+  claim every from in 0..end {
+    every to in from..=end {
+      if fits(columns, limit, from, to) and is_dear_between(costs, from, to) {
+        has_none_between(result, from, to)
+      }
+    }
+  }
 
   Routes { starts, totals } = cheapest_routes(columns, costs, limit)
   var chosen = List<Size>(), at = starts[columns.size - 1]
@@ -84,6 +101,16 @@ pub fn breaks(columns: [Size], costs: [u16], limit: Int) -> List<Size> {
   } by {
     none_is_cheaper(columns, costs, limit, totals, other, end)
     ties_are_earlier(columns, costs, limit, starts, totals, other, end)
+  }
+
+  prove every from in 0..end {
+    every to in from..=end {
+      if fits(columns, limit, from, to) and is_dear_between(costs, from, to) {
+        has_none_between(chosen, from, to)
+      }
+    }
+  } by {
+    dear_piece_stays_whole(columns, costs, limit, starts, totals, from, to, end)
   }
 
   chosen

@@ -1,5 +1,6 @@
 // Finds the words that no-break spaces join into one run, and scores the run a word at a time.
 
+import ./cheapest
 import ./kinds
 import ./places { Place }
 import ./units { Unit }
@@ -7,20 +8,41 @@ import ./units { Unit }
 // The indexes of a word's units in its run.
 pub data Span { start: Size, end: Size }
 
+pub spec fn is_short(run: [Unit], word: Span, limit: Int) -> Bool {
+  word.start < word.end <= run.size and run[word.start..word.end].sum(unit => unit.length) <= limit
+}
+
+// Whether a break inside any of the words that fit costs more than one at each of its ends.
+pub spec fn favor_short_words(costs: [u16], run: [Unit], all: [Span], limit: Int) -> Bool {
+  every word in all {
+    if is_short(run, word, limit) { cheapest.is_dear_between(costs, word.start, word.end) }
+  }
+}
+
 // Returns the cost of a break before each unit, and then at the end. The two ends cost nothing.
 pub fn costs(run: [Unit], limit: Int) -> List<u16> {
   require run.size > 0
+  claim if run.sum(unit => unit.length) > limit {
+    favor_short_words(result, run, words_in(run), limit)
+  }
 
-  // Most long runs are a single token, and needn't pay for finding words.
-  if not run.any(unit => unit.is_no_break_space()) { return places.costs(run, kinds.of_run(run)) }
+  // Most long runs are a single word.
+  all = words_in(run)
+  if all == [Span { start: 0, end: run.size }] { return places.costs(run, kinds.of_run(run)) }
 
   // Only the places in a word and beside the spaces between two words are any better than this.
   var scored = List.filled(run.size + 1, Place.last_resort.other)
   scored[0] = 0
   scored[run.size] = 0
 
-  all = words_in(run)
   for index, word in all {
+    invariant scored.size == run.size + 1
+    invariant every at in (if index == 0 { 0 } else { all[index - 1].end })..=run.size {
+      scored[at] <= Place.last_resort.other
+    }
+
+    invariant favor_short_words(scored, run, all[..index], limit)
+
     if index > 0 {
       scored[word.start] = places.beside_spaces(run, word.start).other
     }
@@ -46,15 +68,39 @@ fn costs_inside(word: [Unit], limit: Int) -> List<u16> {
 // Returns what lies between the no-break spaces, in order. Punctuation that stands alone is joined
 // to the word that it belongs to, or is a word itself if the run has none on that side.
 pub fn words_in(run: [Unit]) -> List<Span> {
+  claim every at in 0..run.size {
+    run[at].is_no_break_space() or any word in result { word.start <= at < word.end }
+  }
+
+  claim every word in result {
+    (word.start == 0 or run[word.start - 1].is_no_break_space())
+      and (word.end == run.size or run[word.end].is_no_break_space())
+  }
+
+  claim every word in result { word.start < word.end <= run.size }
+  claim every later in 0..result.size {
+    every at in 0..later { result[at].end < result[later].start }
+  }
+
   var found = List<Span>(), start = 0, follows_opening = false
   while start < run.size {
+    invariant every at in 0..min(start, run.size) {
+      run[at].is_no_break_space() or any word in found { word.start <= at < word.end }
+    }
+
     end = start + (run[start..].find_where(unit => unit.is_no_break_space()) else run.size - start)
     if start < end {
+      spec before = found
       role = places.role_of(run, start, end)
       if not found.is_empty() and (follows_opening or role is :trailing) {
         found[found.size - 1].end = end
       } else {
         found.push(Span { start, end })
+      }
+
+      prove found[found.size - 1].start <= start and found[found.size - 1].end == end
+      prove every index, word in before {
+        found[index].start == word.start and found[index].end >= word.end
       }
 
       follows_opening = role is :opening

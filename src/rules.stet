@@ -39,7 +39,9 @@ spec fn run_keeps_rules(run: [Unit], base: Int, limit: Int, offsets: [Size]) -> 
   opaque
   if length_of(run) <= limit { return offsets.is_empty() }
   any chosen: List<Size> {
-    stand_before(offsets, run, base, chosen) and is_best(run, limit, chosen)
+    stand_before(offsets, run, base, chosen)
+      and is_best(run, limit, chosen)
+      and spares_short_words(run, limit, chosen)
   }
 }
 
@@ -60,6 +62,14 @@ spec fn is_best(run: [Unit], limit: Int, chosen: [Size]) -> Bool {
     and joined.costs(run, limit) returns _
     and cheapest.is_allowed(columns_of(run), limit, chosen, run.size)
     and cheapest.is_unbeaten(columns_of(run), joined.costs(run, limit), limit, chosen)
+}
+
+// Whether there's no break inside a word that fits, of those that no-break spaces join in the run.
+spec fn spares_short_words(run: [Unit], limit: Int, chosen: [Size]) -> Bool {
+  opaque
+  joined.words_in(run) returns _ and every word in joined.words_in(run) {
+    if joined.is_short(run, word, limit) { cheapest.has_none_between(chosen, word.start, word.end) }
+  }
 }
 
 // Only claims call this. It's none if the call wouldn't return, which `word_keeps_rules` rules out.
