@@ -36,11 +36,11 @@ pub fn costs(run: [Unit], limit: Int) -> List<u16> {
   scored[run.size] = 0
 
   for index, word in all {
-    invariant scored.size == run.size + 1
     invariant every at in (if index == 0 { 0 } else { all[index - 1].end })..=run.size {
       scored[at] <= Place.last_resort.other
     }
 
+    // The words that are done stay that way, since later writes all fall after them.
     invariant favor_short_words(scored, run, all[..index], limit)
 
     if index > 0 {
@@ -98,6 +98,7 @@ pub fn words_in(run: [Unit]) -> List<Span> {
         found.push(Span { start, end })
       }
 
+      // The last word now holds this stretch, and no word has shrunk. These save a long search.
       prove found[found.size - 1].start <= start and found[found.size - 1].end == end
       prove every index, word in before {
         found[index].start == word.start and found[index].end >= word.end

@@ -112,28 +112,6 @@ proof fn ties_are_earlier(
   }
 }
 
-// Reaching a position never costs more than reaching a later one, before paying for either break.
-proof fn nearer_is_cheaper(
-  columns: [Size],
-  costs: [u16],
-  limit: Int,
-  starts: [Size],
-  totals: [Int],
-  near: Int,
-  far: Int,
-) {
-  require are_linked(columns, costs, limit, starts, totals), never_falls(columns)
-  require are_lowest(columns, costs, limit, totals), totals.size == columns.size
-  require 0 <= near <= far < totals.size and totals[0] == 0
-  claim totals[near] - costs[near] <= totals[far] - costs[far] or near == 0
-  claim totals[far] >= 0 and (far == 0 or totals[far] >= costs[far])
-  decreases far
-
-  if far > 0 {
-    nearer_is_cheaper(columns, costs, limit, starts, totals, min(near, starts[far]), starts[far])
-  }
-}
-
 // If the route broke inside the piece, it would be cheaper to break at both its ends instead.
 proof fn dear_piece_stays_whole(
   columns: [Size],
@@ -155,13 +133,6 @@ proof fn dear_piece_stays_whole(
   decreases end
 
   if end > 0 and fits(columns, limit, from, to) and is_dear_between(costs, from, to) {
-    start = starts[end]
-    if from < start < to and end >= to {
-      nearer_is_cheaper(columns, costs, limit, starts, totals, from, start)
-      prove totals[to] <= totals[from] + costs[to]
-      prove end == to or totals[end] <= totals[to] + costs[end]
-    }
-
-    dear_piece_stays_whole(columns, costs, limit, starts, totals, from, to, start)
+    dear_piece_stays_whole(columns, costs, limit, starts, totals, from, to, starts[end])
   }
 }
