@@ -75,6 +75,9 @@ pub fn beside_spaces(run: [Unit], at: Int) -> Place {
 pub type Role = word | opening | trailing
 
 pub fn role_of(run: [Unit], start: Size, end: Size) -> Role {
+  // With no spaces, there's nothing to belong to.
+  if end - start == run.size { return :word }
+
   var role = Role.word
   for at in start..end {
     if is_in_name(run, at) { return :word }
@@ -110,8 +113,11 @@ fn is_parent_folder(run: [Unit], at: Int) -> Bool {
 fn class_at(run: [Unit], at: Int) -> Class? { class_in_run(run, at, (try run.get(at)).last) }
 
 // Returns the class of `char`, which the unit at `at` reads as. A quote's depends on its neighbors.
-fn class_in_run(run: [Unit], at: Int, char: Char) -> Class {
-  if char is not '\'' | '’' | '"' | '`' { return class_of(char) }
+inline fn class_in_run(run: [Unit], at: Int, char: Char) -> Class {
+  if char is '\'' | '’' | '"' | '`' { class_of_quote(run, at, char) } else { class_of(char) }
+}
+
+fn class_of_quote(run: [Unit], at: Int, char: Char) -> Class {
   before = run.get(at - 1).map(unit => class_of(unit.last)) else :separator
   after = run.get(at + 1).map(unit => class_of(unit.first)) else :separator
 
@@ -218,7 +224,7 @@ type Class =
 
 fn Class.is_content(self) -> Bool { self is :lower | :upper | :caseless | :digit }
 
-fn class_of(char: Char) -> Class {
+inline fn class_of(char: Char) -> Class {
   match char {
     'a'..='z' => :lower
     'A'..='Z' => :upper
