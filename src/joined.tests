@@ -6,6 +6,12 @@ fn words_of(written: Str) -> Text {
   found.join(" ").replace("\u{a0}", "␣")
 }
 
+test "each position gets a cost, by its word" {
+  run = units.split("␣a-b␣␣c/de␣!␣".replace("␣", "\u{a0}"))
+  expect costs(run, 3)
+    == [0, 10000, 30000, 30000, 3, 10000, 1, 400, 20, 1200, 10000, 10000, 10000, 0]
+}
+
 test words_of {
   "␣␣"                   => ""
   "␣a␣␣b-c␣"             => "a b-c"

@@ -9,9 +9,8 @@ import ./words
 // any two of the rows above it, so a word that fits stays whole unless that strands punctuation.
 // A last resort costs more than any two above it, so it's only taken if there's no other way.
 pub table Place     | web_address: u16 | email_address: u16 | path: u16 | identifier: u16 | other: u16 {
-  // These are beside the no-break spaces between two words. They're too cheap to affect where a
-  // long word is split. A line that starts with a space looks indented, so that costs over twice as
-  // much.
+  // These two are beside the no-break spaces between words, and are too cheap to make a long word
+  // split at a worse place. Two breaks after spaces beat one before, which would indent a line.
   after_spaces      | 1                | 1                  | 1         | 1               | 1
   before_spaces     | 3                | 3                  | 3         | 3               | 3
   after_slash       | 20               | 60                 | 20        | 60              | 60
