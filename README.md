@@ -37,6 +37,10 @@ Each place in a long run has a cost that depends on the kind of token, and the s
 | Identifier | Before `.`, after `::`, `_` or `-`, and then between words | 12 | `Abstract·Singleton·ProxyFactory·Bean` |
 | Anything else | After punctuation, such as `,` or `-` | 12 | `red,green,·blue` |
 
+A soft hyphen is scored as a hyphen, so `Donau&shy;dampf&shy;schiff` at 22 breaks after the second one.
+
+No-break spaces (U+00A0, U+2007 and U+202F, or their entities) don't end a run. But if the run is too long, the best place is just after the spaces between two words, and the next best is just before them. With `␣` for such a space, at 20 you get `Thank␣you␣for␣your␣·message.␣We␣will␣·write`. A word that fits gets no marker, and a longer one is split as its own kind of token. Punctuation that stands alone is part of its word, as in `«␣oui␣»` and `merci␣!`.
+
 A visible character is a Unicode grapheme, which can be less than a reader's letter. So these places are a last resort: just after a zero-width joiner, just after the virama of Kannada or Gurmukhi (U+0CCD, U+0A4D), and just before a combining mark. The rule goes no further, and any other conjunct that Unicode counts as several graphemes can be parted.
 
 Time is linear in the size of the text, whatever the limit. We measured about 300 MB a second on prose, and 5 to 10 MB a second on text that's all long tokens. It also needs about 100 bytes of memory for each character of the longest run.
@@ -45,18 +49,20 @@ Time is linear in the size of the text, whatever the limit. We measured about 30
 A *run* is the text between two breaking spaces or markers, and a *unit* is one visible character, percent escape or entity, or several that overlap. These hold for the whole text, in every call that returns:
 - Deleting the inserted markers restores the text exactly. `mark` puts them just where `break_offsets` says, and never two in one place.
 - A call fails exactly when the limit is below 1 or the marker is empty.
-- No marker lands inside a percent escape, a numeric entity or a named entity with its semicolon. Nor does one land inside a visible character of a word, as it's written.
-- A word ends at Unicode whitespace other than a no-break space, or at a zero-width space, unless that's inside a marker such as `<wbr />`. One with no more bytes than the limit gets no marker. Each longer one is divided into runs and units with nothing left out, and its runs are only parted where it has the marker's text.
+- No marker lands inside a percent escape, a numeric entity or a named entity with its semicolon. Nor does one land inside a visible character of a stretch between breaking spaces, as it's written.
+- Such a stretch ends at Unicode whitespace other than a no-break space, or at a zero-width space, unless that's inside a marker such as `<wbr />`. One with no more bytes than the limit gets no marker. Each longer one is divided into runs and units with nothing left out, and its runs are only parted where it has the marker's text.
 - A run whose units' lengths add up to no more than the limit gets no marker. In any other, each piece between markers is within the limit or is a single unit.
+- Of the words that are found between a run's no-break spaces, one whose units' lengths add up to no more than the limit has no marker inside it. Each unit that isn't taken for such a space is in a word, and a word only ends at one or at the end of its run.
 - Given the cost of each place, no other set of breaks that keeps the limit is cheaper. Among those that are as cheap, the one whose last break is latest wins, and so on backward.
 
-The claims are on `break_offsets` and `mark`, and [src/rules.stet](src/rules.stet) defines their terms. They take Stet's `unicode` and `html` libraries at their word on where a visible character ends and which names HTML has. So do the tests.
+The claims are on `break_offsets`, `mark` and `joined.words_in`, and [src/rules.stet](src/rules.stet) defines their terms. They take Stet's `unicode` and `html` libraries at their word on where a visible character ends and which names HTML has. So do the tests.
 
 ## What's only tested
 - That a unit is no bigger than it has to be, and that its length is right. The proofs of the limit and of runs that fit take both as given, so they wouldn't notice if a whole word were taken for one unit.
 - That no marker lands inside a name with no semicolon, such as `&nbsp`, or inside a visible character that's written with entities, such as `e&#x301;`.
 - Which text counts as a marker that's already there, even if it has a space in it, and that marking twice adds nothing.
-- Recognizing the kind of token, and scoring the places. Each cost has a test, and so does the rule that an encoded character or a no-break space is only broken at as a last resort. Generated tokens check that a path whose names fit is only broken after its slashes, and that the style of its quotes makes no difference.
+- Which units are no-break spaces, and which punctuation belongs to which word. The proof about words that fit takes both as given, so it wouldn't notice if two words were taken for one.
+- Recognizing the kind of token, and scoring the places. Each cost has a test, and so does the rule that an encoded character, a conjunct or a no-break space inside a word is only broken at as a last resort. Generated tokens check that a path whose names fit is only broken after its slashes, that the style of its quotes makes no difference, that soft hyphens act as hyphens, and that words that fit with their no-break spaces are only broken after those.
 - That a call returns, in linear time and without a panic. Some indexes, sums and character boundaries are checked at run time.
 
 The tests in [tests/](tests) check generated texts with eleven markers against separately written rules. They also compare the breaks with a slow, plain choice of the cheapest, which shares the package's costs.
