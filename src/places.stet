@@ -62,6 +62,8 @@ pub fn costs(run: [Unit], kind: Kind) -> List<u16> {
 
 // Returns the place at `at`, which has a word on one side and the spaces between two on the other.
 pub fn beside_spaces(run: [Unit], at: Int) -> Place {
+  require 0 < at < run.size
+
   (left, right) = (run[at - 1], run[at])
   is_after = left.is_no_break_space()
   neighbor = if is_after { right.first } else { left.last }

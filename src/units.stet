@@ -68,6 +68,8 @@ pub fn split(word: Str) -> List<Unit> {
 
 // Returns the bytes from `start` to `end` as one unit.
 pub fn single(word: Str, start: Size, end: Size) -> Unit {
+  require start < end and word.slice(start, end) is not none
+
   written = word[start..end]
   parts = split_as_written(written)
   Unit {
