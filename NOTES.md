@@ -1,6 +1,6 @@
 # Notes
 ## Open questions about the spec
-None.
+- Should text that only looks like an entity on screen be treated as one? `&amp;lt;` shows `&lt;`, and the ticket says to break what's shown as `mark` would. So for now it's one unit of 4, and a shown `&nbsp;` parts two words. The catch is that a shown `&#000…065;` is one unit however long it is, so a comment can still stretch a page that way.
 
 ## Rules that must always hold
 1. No unbroken run is longer than my limit, unless it's a single indivisible unit.
@@ -8,10 +8,12 @@ None.
 3. A word that fits my limit has no marker inside it, whatever kind of space is beside it.
 4. Taking out the inserted markers gives me back my text exactly.
 5. Of all the sets of breaks that keep those rules, I get the cheapest.
+6. In HTML, those rules are about the text that's shown, outside the parts that are left alone, however it's spelled or tagged. Rule 4 is about my HTML, byte for byte.
+7. A browser finds the same tags, attributes, comments and text in the marked page as in mine, apart from the markers.
 
 ## Other rules
 - `mark` and `break_offsets` count visible characters (Unicode graphemes) as they're written. So a wide Chinese character is 1, `%20` is 3 and `&amp;` is 5. A word can be marked that would have fitted once its entities were decoded: at 12, `&quot;Hello&quot;` is broken inside "Hello".
-- They take text without tags. A tag is treated as ordinary text, and may be split.
+- They take text without tags. A tag is treated as ordinary text, and may be split. `mark_html` and `html_break_offsets` are for text with tags.
 - They don't ask whether the text is HTML, and never split what's one character in either reading, even where that leaves a long unit. `e&#x301;&#x301;…` is one unit, however long it is as plain text. So is a whole row of flags after half a flag that's written as an entity, since the two readings pair them differently. But `&#x25;20` can be split, though a page shows it as `%20`.
 - A marker that's already in the text is kept, and counts as a break. Deleting every marker would delete that one too, so `break_offsets` says which were inserted.
 - A run ends at Unicode whitespace or a zero-width space. A no-break space, an entity such as `&#32;`, a hyphen and a soft hyphen don't end one, unless that's the marker.
@@ -30,3 +32,15 @@ None.
 - A soft hyphen is scored as a hyphen, also when it's written as an entity, and also in guessing the kind of token.
 - Punctuation at either end of a token stays with it, and so does a bracket or a quote with what it holds, even if a word has to be split for that. The `..` of a path counts as a name. A straight quote or a backtick opens or closes according to its neighbors, and a single one between letters is an apostrophe.
 - Among equally cheap sets of breaks, the one whose last break is latest wins, and so on backward.
+
+## Other rules for HTML
+- The text that's shown is broken as `mark` would break it alone. An entity counts as what it shows, so `&amp;` is 1, `&#32;` ends a run, and `&nbsp` is a no-break space even with no semicolon. `&fjlig;` shows two letters, so it's one unit of 2.
+- A NUL, `</>` and a byte order mark at the very start take no room, since a browser drops them.
+- A run ends at any start or end tag of a block, a list item, a part of a table, `br`, `wbr`, an image, an embedded box or a form control, even at a stray end tag that a browser would ignore. `marquee` counts as a box, but `picture`, `label` and `output` don't, since text flows through them. Everything else takes no room, and so does a tag within a part that's left alone.
+- No marker goes in a tag, a comment or a doctype, or within an element whose contents are raw text, `template`, `select`, `datalist`, `svg`, `math` or `pre`. Their contents aren't measured. `noscript` is raw text, as it is when scripts are on.
+- Each of those lasts until its own matching end tag, or else to the end of the input, even where a browser would close it sooner, as in `<pre><svg></pre>`. Only `<svg/>` and `<math/>` are empty.
+- Inside `svg` or `math`, a `title`, `style` or `script` isn't raw text, and ends with the drawing. But after a badly nested end tag there, a browser may have left the drawing, so it lasts until its own end tag.
+- A marker goes just before the first start tag between the two characters, or else just before the second character.
+- The marker has to be `<wbr>`, `<wbr/>` or `<wbr />`, in lowercase, or a zero-width space or a soft hyphen, as itself or as one entity with its semicolon. A limit below 1 and an empty marker are reported first.
+- If the marker is a soft hyphen, each one in the text counts as a break, however it's spelled. Marking twice adds nothing.
+- Bad HTML never fails, and is never repaired. An unfinished tag or comment runs to the end.
