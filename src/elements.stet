@@ -16,6 +16,22 @@ const form_controls = "button input meter optgroup option progress select textar
 
 const run_enders = set_of("br wbr {blocks} {table_parts} {boxes} {form_controls}")
 
+// A browser reads no tags in these, nor in <noscript> unless scripts are turned off.
+const raw_text_elements =
+  set_of("iframe noembed noframes noscript plaintext script style textarea title xmp")
+
 fn set_of(names: Str) -> Set<Text> { Set.of(names.words().map(name => copy name)) }
 
 pub fn ends_run(name: Str) -> Bool { run_enders.has(name) }
+
+pub fn has_raw_text(name: Str) -> Bool { raw_text_elements.has(name) }
+
+// Whether the element holds SVG or MathML, which the standard calls foreign content.
+pub fn starts_foreign_content(name: Str) -> Bool { name is "svg" | "math" }
+
+// Whether the element's contents are neither measured nor marked.
+pub fn is_left_alone(name: Str) -> Bool {
+  name is "datalist" | "pre" | "select" | "template"
+    or starts_foreign_content(name)
+    or has_raw_text(name)
+}

@@ -1,7 +1,9 @@
 // Finds the parts of some HTML that decide where a marker can go.
 
 import html { Token }
+import html/scan
 import ./elements
+import ./left_alone { LeftAlone }
 
 pub type Kind =
   | text       // text that's shown, with its entities still as they're written
@@ -13,18 +15,31 @@ pub data Segment { kind: Kind, start: Size, end: Size } where start < end
 
 // Returns the segments in order. What lies between them takes no room, and gets no marker.
 pub fn of_html(source: Str) -> List<Segment> {
-  // The tokenizer starts after any byte order mark.
-  var tokens = html.tokenizer(source), found = List<Segment>()
-  var start = tokens.position
+  // The tokenizer reads from `base` on, and starts after any byte order mark.
+  var tokens = html.tokenizer(source), base = 0
+  var found = List<Segment>(), skipped = LeftAlone(), start = tokens.position
   while tokens.next() is some(token) {
-    end = tokens.position
-    if kind_of(token) is some(kind) {
-      // It also passes over "</>", without a token.
+    end = base + tokens.position
+
+    // An element's own tags are outside it.
+    if token is :end(name) { skipped.close(name) }
+    if not skipped.is_inside() and kind_of(token) is some(kind) {
+      // The tokenizer also passes over "</>", without a token.
       while source.bytes[start..end].starts_with("</>") { start += 3 }
       found.push(Segment { kind, start, end })
     }
 
     start = end
+    :start(tag) = token else continue
+    skipped.open(tag)
+
+    // The tokenizer would read tags in here, as if scripts were off, so a new one starts after it.
+    // That would lose track of any SVG or MathML, but that's left alone anyway.
+    if tag.name == "noscript" and not skipped.is_in_foreign_content() {
+      base = scan.raw_text_end(source, end, "noscript")
+      tokens = html.tokenizer(source[base..])
+      start = base
+    }
   }
 
   found

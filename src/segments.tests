@@ -44,3 +44,61 @@ test "bad HTML is divided as a browser does" {
 test "a segment starts after any empty end tags" {
   expect of_html("</></><b>") == [Segment { kind: :start_tag, start: 6, end: 9 }]
 }
+
+test "an element that's left alone lasts until its end tag, or else to the end" {
+  (names, opening, closing) = each(
+    ("script style title noembed noframes noscript template datalist", "^", ""),
+    ("textarea iframe xmp select svg math pre", "¶", "¶"),
+  )
+
+  for name in names.words() {
+    expect outline("a<{name}>b<p>c</p></{name}x>d</{name.upper_ascii()} >e")
+      == "a{opening}{closing}e"
+    expect outline("a<{name.upper_ascii()}>b</p>c") == "a{opening}"
+    expect outline("a<{name}/>b") == if name is "svg" | "math" { "a¶b" } else { "a{opening}" }
+    expect outline("a</{name}>b") == "a{closing}b"
+  }
+}
+
+test "raw text has no tags or comments in it" {
+  name = each("script style title textarea xmp iframe noembed noframes noscript".words().list())
+  inside = each("<{name}>", "<!--", "<pre>", "<svg>", `<a t="`, "</>", "")
+  expect outline("<{name}>{inside}</{name}>a<b>c").trim_chars("^")
+    == if elements.ends_run(name) { "¶¶a^c" } else { "a^c" }
+}
+
+test "only its matching end tag ends an element that's left alone" {
+  (source, expected) = each(
+    ("<pre>a<pre>b</pre>c</pre>d", "¶¶d"),
+    ("<template><template>a</template>b</template>c", "^c"),
+    ("<svg><svg>a</svg>b<svg/>c</svg>d", "¶¶d"),
+    (`<pre><!-- </pre> -->a<b t="</pre>">c<script>"</pre>"</script>d</pre>e`, "¶¶e"),
+    ("<pre><noscript></pre>a</noscript>b</pre>c", "¶¶c"),
+    ("<script><!--<script></script>a--></script>b", "^b"),
+    ("<plaintext>a</plaintext>b", "¶"),
+    ("<pre><svg></pre>a</svg>b", "¶¶b"),
+    ("<svg a=b/>c</svg>d", "¶¶d"),
+    ("<svg><p>a</svg>b", "¶¶b"),
+  )
+
+  expect outline(source) == expected
+}
+
+test "SVG and MathML are divided as a browser does" {
+  source = each(
+    "<svg><title/><style/><script/></svg>",
+    "<svg><g><path/></g><title>a</svg>",
+    "<svg><![CDATA[ > </svg> a ]]></svg>",
+    `<svg><foreignObject><br><script>"</svg>a"</script></foreignObject><title/></svg>`,
+    "<svg><foreignObject><noscript>a</noscript></foreignObject><title/></svg>",
+    "<math><mi><textarea></math>a</textarea></mi></math>",
+  )
+
+  expect outline("{source}z") == "¶¶z"
+}
+
+test "what a browser reads as raw text after an unclosed svg is left alone" {
+  expect outline("<div><svg><g></div><textarea></svg>a</textarea>b") == "¶¶¶b"
+  expect outline(`<a><svg></a><script>"</svg>a"</script>b`) == "^¶b"
+  expect outline("<svg><g></svg>a<svg><title/></svg>b") == "¶¶a¶¶b"
+}
