@@ -4,7 +4,7 @@
 //     breakpoints.mark("see /usr/local/share/fonts", 12, "<wbr>")
 //     // "see /usr/local/<wbr>share/fonts"
 //
-// The text can be plain, or escaped for HTML. It can't have tags, since they may be split.
+// The text can be plain, or escaped for HTML. If it has tags, call `mark_html` instead.
 
 pub module
 
@@ -12,8 +12,10 @@ part src/rules, src/proofs/rules
 
 import ./src/cheapest
 import ./src/escapes
+import ./src/html_markers
 import ./src/joined
 import ./src/runs { Run }
+import ./src/shown
 import ./src/splice
 import ./src/units { Unit }
 import ./src/words { Word }
@@ -21,13 +23,16 @@ import ./src/words { Word }
 // The usual marker for plain text. In HTML, "<wbr>" is better, since it isn't copied with the text.
 pub const zero_width_space = "\u{200b}"
 
-pub type Problem = limit_below_one | empty_marker
+pub type Problem = limit_below_one | empty_marker | unsafe_html_marker
 
 Problem is Shown {
   fn text(self) -> Text {
     match self {
       :limit_below_one => "the longest run has to be at least 1"
       :empty_marker => "the break marker can't be empty"
+      :unsafe_html_marker =>
+        "in HTML, the break marker has to be <wbr>, <wbr/>, <wbr />, or a zero-width space or a "
+          + "soft hyphen, written as itself or as one entity with its semicolon"
     }
   }
 }
@@ -93,6 +98,26 @@ export fn break_offsets(text: Str, limit: Int, marker: Str) -> List<Size> fails 
   }
 
   offsets
+}
+
+// Returns the HTML, which can be a fragment or a whole page, with markers where `mark` would put
+// them in the text that it shows. So "&amp;" counts as 1, and a run goes on across a tag such as
+// <b>. Tags, comments and the contents of elements such as <script> and <pre> are left alone.
+//
+// The marker has to be "<wbr>", "<wbr/>", "<wbr />", or a zero-width space or a soft hyphen,
+// written as itself or as one entity with its semicolon.
+export fn mark_html(html: Str, limit: Int, marker: Str) -> Text fails Problem {
+  splice.insert(html, html_break_offsets(html, limit, marker), marker)
+}
+
+// Returns the byte offsets in `html` where `mark_html` inserts a marker, in ascending order.
+export fn html_break_offsets(html: Str, limit: Int, marker: Str) -> List<Size> fails Problem {
+  if limit < 1 { fail :limit_below_one }
+  if marker.is_empty() { fail :empty_marker }
+  shown_marker = html_markers.as_shown(marker) else fail :unsafe_html_marker
+
+  page = shown.of_html(html)
+  break_offsets(page.text, limit, shown_marker).map(at => page.origins[at])
 }
 
 // Returns the offsets in `text` of one word's markers.

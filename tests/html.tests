@@ -1,0 +1,138 @@
+// Marks samples of HTML. Each is given with a "·" at every expected break.
+
+import breakpoints { Problem, html_break_offsets, mark_html }
+
+fn check(expected: Str, limit: Int, marker: Str = "<wbr>") {
+  marked = expected.replace("·", marker)
+  expect mark_html(expected.replace("·", ""), limit, marker) == marked
+  expect mark_html(marked, limit, marker) == marked
+}
+
+test "a link's text is marked, and its address isn't" {
+  tag = `<a title="a>b" href="https://example.com/docs/guide/intro.html">`
+  check("<p>See {tag}https://example.com/·docs/guide/intro.html</a></p>", 24)
+}
+
+test "a run goes on across tags that take no room" {
+  expected = "<b>Abstract</b>·<i>Singleton</i>·Proxy<!-- note -->Factory·Bean"
+  check(expected, 12)
+  expect html_break_offsets(expected.replace("·", ""), 12, "<wbr>") == [15, 31, 56]
+  check("/usr/<my-tag>local</my-tag>/·<script>a_long_name_in_a_script()</script>share/fonts", 12)
+}
+
+test "a run is measured as it's shown" {
+  (expected, limit) = each(
+    ("<li>Montgomery</li><li>Washington<BR>California&#32;Louisville</li>", 10),
+    ("&quot;don&#39;t&quot;", 7),
+    ("/usr/lo<WBR/>cal/share/doc", 13),
+    ("http&nbsp;and&nbsp;ftp", 12),
+    ("http&nbsp;and&nbsp;·ftp", 11),
+    ("http&nbspand&nbsp·ftp", 11),
+    ("a%20b", 5),
+    ("a%20·b", 4),
+    ("abc&ZeroWidthSpace;def&Tab;ghi", 3),
+    ("\u{feff}Mont\u{0}gomery", 10),
+    ("", 1),
+  )
+
+  check(expected, limit)
+}
+
+test "some elements are left alone" {
+  path = "/usr/local/share"
+  left_alone =
+    "<pre><code>{path}</code></pre><textarea>{path}</textarea><svg><text>{path}</text></svg>"
+  check("{left_alone}<code>/usr/local/·share</code>", 12)
+}
+
+test "a whole page is marked in its body" {
+  head = "<!DOCTYPE html><html><head><title>/usr/local/share</title><meta charset=utf-8></head>"
+  check("{head}<body><table><tr><td>Montgomery<td>/usr/local/·share</table></body></html>", 12)
+}
+
+test "a unit that's shown stays whole, however it's spelled or tagged" {
+  expected = each(
+    "a·&#37;2<b>0</b>·e<i>&#x301;</i>·z",
+    "&percnt;<!-- -->&#52;<script>a</script>1·z",
+    "&#x1F1EB;<b>🇷</b>·🇩<i></i>&#x1F1EA;",
+    "👩<b>&zwj;</b>👧·&nvlt;·&reg·i",
+  )
+
+  check(expected, 1)
+}
+
+test "bad HTML is marked as a browser reads it" {
+  check(`x<3/usr/local/·share <a href="/usr/local/share`, 14)
+  check("a·<·<b>&·#·<·3·<·/", 1, each("<wbr>", "&#173;"))
+  check("a·b<!-- cd", 1)
+}
+
+test "what's shown isn't read as HTML again" {
+  check("a·&lt;·w·b·r·&gt;·b", 1)
+  check("ab&amp;#32;·cd", 7)
+  check("ab&amp;shy;·cd", 7, "&shy;")
+}
+
+test "what only looks like an entity on screen is a unit, as it is in plain text" {
+  check("a·&amp;lt;·b", 1)
+}
+
+test "a soft hyphen counts as a break if the marker is one" {
+  soft = each("&#173;", "&shy;", "&shy", "&#xAD;", "\u{ad}")
+  check("Donaudampf{soft}·schifffahrt", 12, each("<wbr>", "&#8203;"))
+  check("Donaudampf{soft}schifffahrt", 12, each("&shy;", "\u{ad}"))
+}
+
+test "a marker that can't change the page is accepted" {
+  marker = each(
+    "<wbr>",
+    "<wbr/>",
+    "<wbr />",
+    "\u{200b}",
+    "&#8203;",
+    "&#X200b;",
+    "&ZeroWidthSpace;",
+    "&NegativeThinSpace;",
+    "\u{ad}",
+    "&shy;",
+    "&#0173;",
+    "&#xad;",
+  )
+
+  check("ab/·cd", 3, marker)
+}
+
+test "any other marker is refused" {
+  marker = each(
+    "<b>",
+    "|",
+    "&shy",
+    "&#173",
+    "&SHY;",
+    "&shy;;",
+    "&shy;&shy;",
+    "&amp;shy;",
+    "\u{200b}\u{200b}",
+    "\u{ad};",
+    "<WBR>",
+    "<wbr >",
+    "<wbr> ",
+    " ",
+    "&zwnj;",
+  )
+
+  source = each("Donaudampf&#173;schifffahrt", "")
+  expect mark_html(source, 12, marker) fails :unsafe_html_marker
+  expect html_break_offsets(source, 12, marker) fails :unsafe_html_marker
+}
+
+test "a limit below one and an empty marker are reported first" {
+  expect mark_html("Donaudampf&#173;schifffahrt", 0, each("|", "", "<wbr>")) fails :limit_below_one
+  expect mark_html("a", 1, "") fails :empty_marker
+}
+
+test "the problem says which markers are accepted" {
+  expect "{Problem.unsafe_html_marker}"
+    == "in HTML, the break marker has to be <wbr>, <wbr/>, <wbr />, or a zero-width space or a soft "
+      + "hyphen, written as itself or as one entity with its semicolon"
+}
