@@ -59,7 +59,9 @@ export fn break_offsets(text: Str, limit: Int, marker: Str) -> List<Size> fails 
   // Rules 1, 3 and 5: a run that fits gets no marker, and any other gets the cheapest set that
   // keeps the limit, with none inside a word that fits between no-break spaces. Measuring the
   // units, finding those words and scoring the places are only tested.
-  claim if succeeds { words_keep_rules(text, long_words, limit, marker, result) }
+  claim if succeeds {
+    words_keep_rules(text, Set(), long_words, limit, marker, result)
+  }
 
   // Rules 2 and 3: a marker only goes between the visible characters of a long word.
   claim if succeeds {
@@ -77,27 +79,7 @@ export fn break_offsets(text: Str, limit: Int, marker: Str) -> List<Size> fails 
 
   if limit < 1 { fail :limit_below_one }
   if marker.is_empty() { fail :empty_marker }
-
-  // A visible character takes at least a byte, so most words are ruled out by their size alone.
-  var offsets = List<Size>(), from = 0
-  spec var done = List<Word>()
-  while words.next_longer_than(text, from, limit, marker) is some(word) {
-    invariant long_words == done + words.longer_than(text, from, limit, marker)
-    invariant every offset in offsets { offset < from and not escapes.is_inside(text, offset) }
-    invariant every earlier in done { earlier.end <= from }
-
-    // The words that are done keep the rules, since later markers all fall after them.
-    invariant words_keep_rules(text, done, limit, marker, offsets)
-
-    added = word_offsets(text, word, limit, marker)
-    proof one_more_word(text, done, word, limit, marker, offsets, added)
-    proof escapes_stay_in_words(text, word, added)
-    offsets.append(added)
-    spec done += [word]
-    from = word.end
-  }
-
-  offsets
+  text_offsets(text, Set(), limit, marker)
 }
 
 // Returns the HTML, which can be a fragment or a whole page, with markers where `mark` would put
@@ -117,17 +99,53 @@ export fn html_break_offsets(html: Str, limit: Int, marker: Str) -> List<Size> f
   shown_marker = html_markers.as_shown(marker) else fail :unsafe_html_marker
 
   page = shown.of_html(html)
-  break_offsets(page.text, limit, shown_marker).map(at => page.origins[at])
+  text_offsets(page.text, page.ties, limit, shown_marker).map(at => page.origins[at])
+}
+
+// Returns the offsets of a text's markers. What's on the two sides of each of the `ties` is taken
+// for one unit.
+fn text_offsets(text: Str, ties: Set<Size>, limit: Int, marker: Str) -> List<Size> {
+  proved require limit >= 1 and not marker.is_empty()
+  spec long_words = words.longer_than(text, 0, limit, marker)
+
+  claim words_keep_rules(text, ties, long_words, limit, marker, result)
+  claim every offset in result {
+    any word in long_words { is_cut_in(text, word, offset) }
+  }
+
+  claim every offset in result { not escapes.is_inside(text, offset) }
+  claim ascend(result)
+
+  // A visible character takes at least a byte, so most words are ruled out by their size alone.
+  var offsets = List<Size>(), from = 0
+  spec var done = List<Word>()
+  while words.next_longer_than(text, from, limit, marker) is some(word) {
+    invariant long_words == done + words.longer_than(text, from, limit, marker)
+    invariant every offset in offsets { offset < from and not escapes.is_inside(text, offset) }
+    invariant every earlier in done { earlier.end <= from }
+
+    // The words that are done keep the rules, since later markers all fall after them.
+    invariant words_keep_rules(text, ties, done, limit, marker, offsets)
+
+    added = word_offsets(text, ties, word, limit, marker)
+    proof one_more_word(text, ties, done, word, limit, marker, offsets, added)
+    proof escapes_stay_in_words(text, word, added)
+    offsets.append(added)
+    spec done += [word]
+    from = word.end
+  }
+
+  offsets
 }
 
 // Returns the offsets in `text` of one word's markers.
-fn word_offsets(text: Str, word: Word, limit: Int, marker: Str) -> List<Size> {
+fn word_offsets(text: Str, ties: Set<Size>, word: Word, limit: Int, marker: Str) -> List<Size> {
   proved require limit >= 1 and not marker.is_empty()
-  claim word_keeps_rules(text, word, limit, marker, result)
+  claim word_keeps_rules(text, ties, word, limit, marker, result)
   claim every offset in result { is_cut_in(text, word, offset) }
   claim ascend(result)
 
-  all = runs.of_word(text[word.start..word.end], marker)
+  all = runs.of_word(text[word.start..word.end], marker, word.start, ties)
   var offsets = List<Size>()
   for at, run in all {
     invariant every offset in offsets { at > 0 and offset < word.start + all[at - 1].end }

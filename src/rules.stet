@@ -18,13 +18,28 @@ spec fn within(offsets: [Size], base: Int, run: Run) -> [Size] {
   offsets.filter(offset => base + run.start <= offset <= base + run.end)
 }
 
-spec fn words_keep_rules(text: Str, all: [Word], limit: Int, marker: Str, offsets: [Size]) -> Bool {
-  every word in all { word_keeps_rules(text, word, limit, marker, offsets) }
+spec fn words_keep_rules(
+  text: Str,
+  ties: Set<Size>,
+  all: [Word],
+  limit: Int,
+  marker: Str,
+  offsets: [Size],
+) -> Bool {
+  every word in all { word_keeps_rules(text, ties, word, limit, marker, offsets) }
 }
 
-spec fn word_keeps_rules(text: Str, word: Word, limit: Int, marker: Str, offsets: [Size]) -> Bool {
+spec fn word_keeps_rules(
+  text: Str,
+  ties: Set<Size>,
+  word: Word,
+  limit: Int,
+  marker: Str,
+  offsets: [Size],
+) -> Bool {
   opaque
-  runs_in(text, word, marker) is some(all) and runs_keep_rules(all, word.start, limit, offsets)
+  runs_in(text, ties, word, marker) is some(all)
+    and runs_keep_rules(all, word.start, limit, offsets)
 }
 
 // `base` is where the runs' word starts in the text.
@@ -73,7 +88,7 @@ spec fn spares_short_words(run: [Unit], limit: Int, chosen: [Size]) -> Bool {
 }
 
 // Only claims call this. It's none if the call wouldn't return, which `word_keeps_rules` rules out.
-fn runs_in(text: Str, word: Word, marker: Str) -> List<Run>? {
+fn runs_in(text: Str, ties: Set<Size>, word: Word, marker: Str) -> List<Run>? {
   if marker.is_empty() { return none }
-  runs.of_word(try text.slice(word.start, word.end), marker)
+  runs.of_word(try text.slice(word.start, word.end), marker, word.start, ties)
 }

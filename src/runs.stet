@@ -26,8 +26,9 @@ pub spec fn may_cut_between(word: Str, run: [Unit]) -> Bool {
   every at in 1..run.size { units.may_cut(word, run[at].start) }
 }
 
-// Returns the word's runs, in order.
-pub fn of_word(word: Str, marker: Str) -> List<Run> {
+// Returns the word's runs, in order. It starts at `base` in its text, and no unit is cut off at one
+// of that text's `ties`.
+pub fn of_word(word: Str, marker: Str, base: Size, ties: Set<Size>) -> List<Run> {
   proved require not marker.is_empty()
   claim make_up(word, marker, result)
   claim every run in result { may_cut_between(word, run.units) }
@@ -39,7 +40,7 @@ pub fn of_word(word: Str, marker: Str) -> List<Run> {
     every at in 0..later { result[at].end < result[later].start }
   }
 
-  all = units.split(word)
+  all = units.join_at(word, units.split(word), base, ties)
   if not word.contains(marker) { return [Run { start: 0, end: word.size, units: all }] }
 
   var runs = List<Run>(), run = List<Unit>(), run_start = 0

@@ -8,6 +8,9 @@ pub data ShownText {
   text: Text = "",
   // For each byte of the text, the offset in the HTML where a marker before it would go.
   origins: List<Size> = [],
+  // The offsets in the text that are inside what one entity shows, as between the letters of
+  // "&fjlig;". The HTML has no place for a marker there.
+  ties: Set<Size> = Set(),
 }
 
 pub fn of_html(source: Str) -> ShownText {
@@ -55,6 +58,7 @@ fn ShownText.add_text(edit self, source: Str, segment: Segment) {
 
 // Adds what a single entity or tag shows.
 fn ShownText.add(edit self, text: Str, origin: Size) {
+  for at in 1..text.size { @ties.add(@text.size + at) }
   @text.add(text)
   @origins.grow_by(text.size, origin)
 }

@@ -66,6 +66,34 @@ pub fn split(word: Str) -> List<Unit> {
   if word.has('&') { join_as_decoded(word, units) } else { units }
 }
 
+// Joins each unit to the one before it if it starts at one of the `ties`. Those are offsets in a
+// text where the word starts at `base`.
+pub fn join_at(word: Str, take units: List<Unit>, base: Size, ties: Set<Size>) -> List<Unit> {
+  proved require cover(units, 0, word.size)
+  proved require every unit in units { may_cut(word, unit.start) }
+  claim cover(result, 0, word.size)
+  claim every unit in result { may_cut(word, unit.start) }
+
+  if ties.is_empty() { return units }
+
+  var joined = List<Unit>()
+  for at, unit in units {
+    invariant cover(joined, 0, if at == 0 { 0 } else { units[at - 1].end })
+
+    if at > 0 and ties.has(base + unit.start) {
+      edit previous = joined[joined.size - 1]
+      previous.end = unit.end
+      previous.length += unit.length
+      previous.last = unit.last
+      previous.ending = unit.ending
+    } else {
+      joined.push(unit)
+    }
+  }
+
+  joined
+}
+
 // Returns the bytes from `start` to `end` as one unit.
 pub fn single(word: Str, start: Size, end: Size) -> Unit {
   require start < end and word.slice(start, end) is not none

@@ -61,6 +61,19 @@ test "a unit that's shown stays whole, however it's spelled or tagged" {
   check(expected, 1)
 }
 
+test "an entity that shows two letters counts as two, and isn't split" {
+  (expected, limit) = each(
+    ("a·&fjlig;·b", 1),
+    ("a·&fjlig;·b", 2),
+    ("a&fjlig;b", 4),
+    ("x é·<b>&fjlig;</b>&#x301;·&fjlig;", 1),
+    ("%2&fjlig;·a", 3),
+    ("a&ThickSpace;b", 1),
+  )
+
+  check(expected, limit)
+}
+
 test "bad HTML is marked as a browser reads it" {
   check(`x<3/usr/local/·share <a href="/usr/local/share`, 14)
   check("a·<·<b>&·#·<·3·<·/", 1, each("<wbr>", "&#173;"))

@@ -26,6 +26,7 @@ proof fn one_more_run(
 
 proof fn others_are_ignored(
   text: Str,
+  ties: Set<Size>,
   word: Word,
   limit: Int,
   marker: Str,
@@ -35,12 +36,13 @@ proof fn others_are_ignored(
 ) {
   require every offset in before { offset < word.start }
   require every offset in after { offset > word.end }
-  require word_keeps_rules(text, word, limit, marker, own)
-  claim word_keeps_rules(text, word, limit, marker, before + own + after)
+  require word_keeps_rules(text, ties, word, limit, marker, own)
+  claim word_keeps_rules(text, ties, word, limit, marker, before + own + after)
 }
 
 proof fn one_more_word(
   text: Str,
+  ties: Set<Size>,
   done: [Word],
   word: Word,
   limit: Int,
@@ -48,18 +50,18 @@ proof fn one_more_word(
   offsets: [Size],
   added: [Size],
 ) {
-  require words_keep_rules(text, done, limit, marker, offsets)
-  require word_keeps_rules(text, word, limit, marker, added)
+  require words_keep_rules(text, ties, done, limit, marker, offsets)
+  require word_keeps_rules(text, ties, word, limit, marker, added)
   require every earlier in done { earlier.end <= word.start }
   require every offset in offsets { offset < word.start }
   require every offset in added { offset > word.start }
-  claim words_keep_rules(text, done + [word], limit, marker, offsets + added)
+  claim words_keep_rules(text, ties, done + [word], limit, marker, offsets + added)
 
   prove every earlier in done {
-    word_keeps_rules(text, earlier, limit, marker, offsets + added)
+    word_keeps_rules(text, ties, earlier, limit, marker, offsets + added)
   }
 
-  others_are_ignored(text, word, limit, marker, offsets, added, [])
+  others_are_ignored(text, ties, word, limit, marker, offsets, added, [])
 }
 
 // An escape is all printable ASCII, so one that's cut by an offset lies wholly in that word.
