@@ -149,3 +149,24 @@ test "the problem says which markers are accepted" {
     == "in HTML, the break marker has to be <wbr>, <wbr/>, <wbr />, or a zero-width space or a soft "
       + "hyphen, written as itself or as one entity with its semicolon"
 }
+
+test "blocks, list items, parts of tables, boxes and form controls end a run" {
+  names = """
+    html body address blockquote center dialog div figure figcaption footer form header hr legend
+    listing main p pre search xmp article aside h1 h2 h3 h4 h5 h6 hgroup nav section dir dd dl dt
+    menu ol ul li fieldset details summary frameset frame table caption colgroup col thead tbody
+    tfoot tr td th br wbr img image audio canvas embed iframe object video svg math marquee button
+    input select textarea option optgroup meter progress
+    """
+
+  for name in names.words() { check("a<{name}></{name}>b</{name.upper_ascii()}>c", 1) }
+}
+
+test "no other element does" {
+  names = """
+    a abbr b code em font i kbd label mark output picture q rt ruby span sub sup time area base head
+    link meta source script style title template datalist noscript noembed noframes h7 my-div
+    """
+
+  for name in names.words() { check("a·<{name}></{name}>b</{name}>·c", 1) }
+}
