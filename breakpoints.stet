@@ -15,7 +15,8 @@ import ./src/escapes
 import ./src/html_markers
 import ./src/joined
 import ./src/runs { Run }
-import ./src/shown
+import ./src/segments
+import ./src/shown { ShownText }
 import ./src/splice
 import ./src/units { Unit }
 import ./src/words { Word }
@@ -89,17 +90,41 @@ export fn break_offsets(text: Str, limit: Int, marker: Str) -> List<Size> fails 
 // The marker has to be "<wbr>", "<wbr/>", "<wbr />", or a zero-width space or a soft hyphen,
 // written as itself or as one entity with its semicolon.
 export fn mark_html(html: Str, limit: Int, marker: Str) -> Text fails Problem {
+  claim fails == (limit < 1 or marker.is_empty() or html_markers.as_shown(marker) is none)
+  claim if succeeds {
+    splice.removed(result, html_break_offsets(html, limit, marker), marker) == html.bytes
+  }
+
   splice.insert(html, html_break_offsets(html, limit, marker), marker)
 }
 
 // Returns the byte offsets in `html` where `mark_html` inserts a marker, in ascending order.
 export fn html_break_offsets(html: Str, limit: Int, marker: Str) -> List<Size> fails Problem {
+  claim fails == (limit < 1 or marker.is_empty() or html_markers.as_shown(marker) is none)
+
+  // Rule 6: the markers stand for breaks that keep the rules in the text that's shown. Working out
+  // that text is only tested.
+  claim if succeeds {
+    html_markers.as_shown(marker) is some(acts_as)
+      and page_keeps_rules(shown.of_html(html), limit, acts_as, result)
+  }
+
+  // Rule 7: a marker is only in text that's shown, or just before a start tag. Dividing the HTML
+  // is only tested.
+  claim if succeeds {
+    every offset in result { segments.has_place(segments.of_html(html), offset) }
+  }
+
+  claim if succeeds { ascend(result) }
+
   if limit < 1 { fail :limit_below_one }
   if marker.is_empty() { fail :empty_marker }
   shown_marker = html_markers.as_shown(marker) else fail :unsafe_html_marker
 
   page = shown.of_html(html)
-  text_offsets(page.text, page.ties, limit, shown_marker).map(at => page.origins[at])
+  breaks = text_offsets(page.text, page.ties, limit, shown_marker)
+  prove shown_keeps_rules(page, limit, shown_marker, breaks)
+  breaks.map(at => page.origins[at])
 }
 
 // Returns the offsets of a text's markers. What's on the two sides of each of the `ties` is taken
@@ -114,6 +139,7 @@ fn text_offsets(text: Str, ties: Set<Size>, limit: Int, marker: Str) -> List<Siz
   }
 
   claim every offset in result { not escapes.is_inside(text, offset) }
+  claim every offset in result { not ties.has(offset) }
   claim ascend(result)
 
   // A visible character takes at least a byte, so most words are ruled out by their size alone.
@@ -143,6 +169,7 @@ fn word_offsets(text: Str, ties: Set<Size>, word: Word, limit: Int, marker: Str)
   proved require limit >= 1 and not marker.is_empty()
   claim word_keeps_rules(text, ties, word, limit, marker, result)
   claim every offset in result { is_cut_in(text, word, offset) }
+  claim every offset in result { not ties.has(offset) }
   claim ascend(result)
 
   all = runs.of_word(text[word.start..word.end], marker, word.start, ties)

@@ -1,4 +1,4 @@
-// Rules 1, 2, 3 and 5 of NOTES.md, in the terms that the claims on `break_offsets` use.
+// Rules 1, 2, 3, 5 and 6 of NOTES.md, in the terms that the claims in breakpoints.stet use.
 
 part of breakpoints
 
@@ -85,6 +85,26 @@ spec fn spares_short_words(run: [Unit], limit: Int, chosen: [Size]) -> Bool {
   joined.words_in(run) returns _ and every word in joined.words_in(run) {
     if joined.is_short(run, word, limit) { cheapest.has_none_between(chosen, word.start, word.end) }
   }
+}
+
+// Whether the offsets in the HTML stand for breaks that keep the rules in the text that it shows.
+spec fn page_keeps_rules(page: ShownText, limit: Int, marker: Str, offsets: [Size]) -> Bool {
+  any breaks: List<Size> {
+    shown_keeps_rules(page, limit, marker, breaks)
+      and offsets.size == breaks.size
+      and every index, at in breaks { page.origins.get(at) == offsets[index] }
+  }
+}
+
+spec fn shown_keeps_rules(page: ShownText, limit: Int, marker: Str, breaks: [Size]) -> Bool {
+  long_words = words.longer_than(page.text, 0, limit, marker)
+  words_keep_rules(page.text, page.ties, long_words, limit, marker, breaks)
+    and ascend(breaks)
+    and every at in breaks {
+      not page.ties.has(at)
+        and not escapes.is_inside(page.text, at)
+        and any word in long_words { is_cut_in(page.text, word, at) }
+    }
 }
 
 // Only claims call this. It's none if the call wouldn't return, which `word_keeps_rules` rules out.

@@ -33,6 +33,10 @@ pub fn of_word(word: Str, marker: Str, base: Size, ties: Set<Size>) -> List<Run>
   claim make_up(word, marker, result)
   claim every run in result { may_cut_between(word, run.units) }
   claim every run in result {
+    every at in 1..run.units.size { not ties.has(base + run.units[at].start) }
+  }
+
+  claim every run in result {
     units.cover(run.units, run.start, run.end) and run.end <= word.size
   }
 

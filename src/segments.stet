@@ -13,13 +13,29 @@ pub type Kind =
 // The offsets are of its bytes in the HTML.
 pub data Segment { kind: Kind, start: Size, end: Size } where start < end
 
+// Whether the offset is in text that's shown, or just before a start tag or the end of a run.
+pub spec fn has_place(all: [Segment], offset: Int) -> Bool {
+  any segment in all { segment.has_place(offset) }
+}
+
+pub spec fn Segment.has_place(self, offset: Int) -> Bool {
+  offset == @start or (@kind is :text and @start < offset < @end)
+}
+
 // Returns the segments in order. What lies between them takes no room, and gets no marker.
 pub fn of_html(source: Str) -> List<Segment> {
+  claim every later in 0..result.size {
+    every at in 0..later { result[at].end <= result[later].start }
+  }
+
   // The tokenizer reads from `base` on, and starts after any byte order mark.
   var tokens = html.tokenizer(source), base = 0
   var found = List<Segment>(), skipped = LeftAlone(), start = tokens.position
   while tokens.next() is some(token) {
+    invariant every earlier in found { earlier.end <= start }
+
     end = base + tokens.position
+    if end < start { panic("the tokenizer only moves forward") }
 
     // An element's own tags are outside it.
     if token is :end(name) { skipped.close(name) }

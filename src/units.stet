@@ -73,6 +73,7 @@ pub fn join_at(word: Str, take units: List<Unit>, base: Size, ties: Set<Size>) -
   proved require every unit in units { may_cut(word, unit.start) }
   claim cover(result, 0, word.size)
   claim every unit in result { may_cut(word, unit.start) }
+  claim every at in 1..result.size { not ties.has(base + result[at].start) }
 
   if ties.is_empty() { return units }
 
