@@ -109,8 +109,8 @@ export fn html_break_offsets(html: Str, limit: Int, marker: Str) -> List<Size> f
       and page_keeps_rules(shown.of_html(html), limit, acts_as, result)
   }
 
-  // Rule 7: a marker is only in text that's shown, or just before a start tag. Dividing the HTML
-  // is only tested.
+  // Rule 7: a marker is only in text that's shown, or just before a tag. Dividing the HTML is only
+  // tested.
   claim if succeeds {
     every offset in result { segments.has_place(segments.of_html(html), offset) }
   }

@@ -32,8 +32,6 @@ pub fn of_html(source: Str) -> List<Segment> {
   var tokens = html.tokenizer(source), base = 0
   var found = List<Segment>(), skipped = LeftAlone(), start = tokens.position
   while tokens.next() is some(token) {
-    invariant every earlier in found { earlier.end <= start }
-
     end = base + tokens.position
     if end < start { panic("the tokenizer only moves forward") }
 

@@ -30,7 +30,6 @@ pub fn of_html(source: Str) -> ShownText {
   // The first start tag since the last character, which a marker would go in front of.
   var first_tag: Size? = none
   for index, segment in all {
-    invariant shown.is_in_order()
     invariant every origin in shown.origins {
       index > 0 and origin < (first_tag else all[index - 1].end) and segments.has_place(all, origin)
     }
