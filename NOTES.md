@@ -34,13 +34,12 @@
 - Among equally cheap sets of breaks, the one whose last break is latest wins, and so on backward.
 
 ## Other rules for HTML
-- The text that's shown is broken as `mark` would break it alone. An entity counts as what it shows, so `&amp;` is 1, `&#32;` ends a run, and `&nbsp` is a no-break space even with no semicolon. `&fjlig;` shows two letters, so it's one unit of 2.
+- An entity counts as what it shows, so `&nbsp` is a no-break space even with no semicolon. `&fjlig;` shows two letters, so it's one unit of 2.
 - A NUL, `</>` and a byte order mark at the very start take no room, since a browser drops them.
-- A run ends at any start or end tag of a block, a list item, a part of a table, `br`, `wbr`, an image, an embedded box or a form control, even at a stray end tag that a browser would ignore. `marquee` counts as a box, but `picture`, `label` and `output` don't, since text flows through them. Everything else takes no room, and so does a tag within a part that's left alone.
-- No marker goes in a tag, a comment or a doctype, or within an element whose contents are raw text, `template`, `select`, `datalist`, `svg`, `math` or `pre`. Their contents aren't measured. `noscript` is raw text, as it is when scripts are on.
-- Each of those lasts until its own matching end tag, or else to the end of the input, even where a browser would close it sooner, as in `<pre><svg></pre>`. Only `<svg/>` and `<math/>` are empty.
+- A run ends at any tag of the elements that README.md lists, even at a stray end tag that a browser would ignore. `marquee` counts as a box, but `picture`, `label` and `output` don't, since text flows through them. A tag within a part that's left alone doesn't end one.
+- The contents of an element that's left alone aren't measured. `noscript` is raw text, as it is when scripts are on.
+- Each such element lasts until its own matching end tag, or else to the end of the input, even where a browser would close it sooner, as in `<pre><svg></pre>`. Only `<svg/>` and `<math/>` are empty.
 - Inside `svg` or `math`, a `title`, `style` or `script` isn't raw text, and ends with the drawing. But after a badly nested end tag there, a browser may have left the drawing, so it lasts until its own end tag.
-- A marker goes just before the first start tag between the two characters, or else just before the second character.
-- The marker has to be `<wbr>`, `<wbr/>` or `<wbr />`, in lowercase, or a zero-width space or a soft hyphen, as itself or as one entity with its semicolon. A limit below 1 and an empty marker are reported first.
-- If the marker is a soft hyphen, each one in the text counts as a break, however it's spelled. Marking twice adds nothing.
-- Bad HTML never fails, and is never repaired. An unfinished tag or comment runs to the end.
+- `<WBR>` ends a run, but isn't accepted as the marker. A limit below 1 and an empty marker are reported before a marker that isn't accepted.
+- If the marker is a soft hyphen, each one in the text counts as a break, however it's spelled.
+- An unfinished tag or comment runs to the end.

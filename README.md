@@ -15,14 +15,16 @@ fn main() {
 }
 ```
 
-**Pass text, not markup.** For a web page, escape the text first, then mark it, and then put it in your tags. A tag in the text may be split, and a marker in an `href` would spoil the link. For plain text, use `breakpoints.zero_width_space` as the marker, as [demo/main.stet](demo/main.stet) does.
+**Pass `mark` text, not markup.** It may split a tag, and a marker in an `href` would spoil the link. For a web page, call [`mark_html`](#marking-html). For plain text, use `breakpoints.zero_width_space` as the marker, as [demo/main.stet](demo/main.stet) does.
 
 | Call | What it returns |
 |-|-|
 | `mark(text, limit, marker)` | The text with markers in it. |
 | `break_offsets(text, limit, marker)` | The byte offsets in `text` where `mark` puts them, in order. |
+| `mark_html(html, limit, marker)` | The HTML with markers in the text that it shows. |
+| `html_break_offsets(html, limit, marker)` | The byte offsets in `html` where `mark_html` puts them, in order. |
 
-Both fail with `:limit_below_one` or `:empty_marker`. The limit counts visible characters as they're written, so `é` is 1, `%20` is 3 and `&amp;` is 5. Only a single visible character, percent escape or HTML entity can exceed it, or several that overlap, as in `%41` with an accent on it. [NOTES.md](NOTES.md) has the cases where that can be long.
+All four fail with `:limit_below_one` or `:empty_marker`. For the first two, the limit counts visible characters as they're written, so `é` is 1, `%20` is 3 and `&amp;` is 5. Only a single visible character, percent escape or HTML entity can exceed it, or several that overlap, as in `%41` with an accent on it. [NOTES.md](NOTES.md) has the cases where that can be long.
 
 To get the text back, delete the marker at each offset, from first to last. A plain `marked.replace(marker, "")` does the same if the text had no marker of its own, and the marker can't overlap itself, as `aba` can.
 
@@ -45,8 +47,46 @@ A visible character is a Unicode grapheme, which can be less than a reader's let
 
 Time is linear in the size of the text, whatever the limit. We measured about 300 MB a second on prose, and 5 to 10 MB a second on text that's all long tokens. It also needs about 100 bytes of memory for each character of the longest run.
 
+## Marking HTML
+`mark_html` takes a fragment or a whole page, and breaks the text that a reader sees, just as `mark` would break it if it stood alone:
+
+```stet
+import vendor/breakpoints
+
+fn main() {
+  link = `<a href="/usr/local/share">/usr/local/share</a>`
+  Console.print(breakpoints.mark_html(link, 12, "<wbr>"))
+  // <a href="/usr/local/share">/usr/local/<wbr>share</a>
+
+  Console.print(breakpoints.html_break_offsets("<b>Abstract</b><i>Singleton</i>", 12, "<wbr>"))
+  // [15]
+}
+```
+
+An entity counts as what it shows, so `&amp;` is 1 and `&#32;` ends a run. If there are tags or comments at a break, the marker goes just before the first start tag among them, as in `</b><wbr><i>`, or else just before the next character.
+
+**The marker** has to be `<wbr>`, `<wbr/>`, `<wbr />`, or a zero-width space or a soft hyphen, written as itself or as one entity with its semicolon. Any other fails with `:unsafe_html_marker`. If it's a soft hyphen, each one that's already in the text counts as a break. Marking twice adds nothing.
+
+**A run ends** at a space, and at the start or end tag of these elements, in either case and whatever their styles and attributes:
+
+| Kind | Elements |
+|-|-|
+| Blocks and list items | `address` `article` `aside` `blockquote` `body` `center` `dd` `details` `dialog` `dir` `div` `dl` `dt` `fieldset` `figcaption` `figure` `footer` `form` `frame` `frameset` `h1` to `h6` `header` `hgroup` `hr` `html` `legend` `li` `listing` `main` `menu` `nav` `ol` `p` `plaintext` `pre` `search` `section` `summary` `ul` `xmp` |
+| Parts of a table | `caption` `col` `colgroup` `table` `tbody` `td` `tfoot` `th` `thead` `tr` |
+| Breaks | `br` `wbr` |
+| Images and embedded boxes | `audio` `canvas` `embed` `iframe` `image` `img` `marquee` `math` `object` `svg` `video` |
+| Form controls | `button` `input` `meter` `optgroup` `option` `progress` `select` `textarea` |
+
+Everything else takes no room, and the run goes on across it: comments, scripts, `b`, `a`, `code` and unknown tags.
+
+**These are left alone:** tags, comments, doctypes, and the contents of `datalist`, `math`, `pre`, `select`, `svg`, `template` and the elements that hold raw text. Those are `iframe`, `noembed`, `noframes`, `noscript`, `plaintext`, `script`, `style`, `textarea`, `title` and `xmp`. Each lasts until its matching end tag, so **an unclosed one leaves the rest of the input unmarked.** `<svg/>` and `<math/>` are empty, and `plaintext` never ends.
+
+**Bad HTML** never fails, and is never repaired or sanitized. Stet's `html` tokenizer divides it into tags and text as a browser does. It builds no tree, so it can only estimate where a browser ends badly nested SVG or MathML.
+
+Time is linear here too, however deep the nesting and however many tags a run has. We measured about 90 MB a second on paragraphs of prose, and 4 MB a second on the worst shape that we found. It also needs about 10 bytes of memory for each byte that's shown.
+
 ## What's proved
-A *run* is the text between two breaking spaces or markers, and a *unit* is one visible character, percent escape or entity, or several that overlap. These hold for the whole text, in every call that returns:
+A *run* is the text between two breaking spaces or markers, and a *unit* is one visible character, percent escape or entity, or several that overlap. These hold for the whole text, in every call of `mark` or `break_offsets` that returns:
 - Deleting the inserted markers restores the text exactly. `mark` puts them just where `break_offsets` says, and never two in one place.
 - A call fails exactly when the limit is below 1 or the marker is empty.
 - No marker lands inside a percent escape, a numeric entity or a named entity with its semicolon. Nor does one land inside a visible character of a stretch between breaking spaces, as it's written.
@@ -55,7 +95,13 @@ A *run* is the text between two breaking spaces or markers, and a *unit* is one 
 - Of the words that are found between a run's no-break spaces, one whose units' lengths add up to no more than the limit has no marker inside it. Each unit that isn't taken for such a space is in a word, and a word only ends at one or at the end of its run.
 - Given the cost of each place, no other set of breaks that keeps the limit is cheaper. Among those that are as cheap, the one whose last break is latest wins, and so on backward.
 
-The claims are on `break_offsets`, `mark` and `joined.words_in`, and [src/rules.stet](src/rules.stet) defines their terms. They take Stet's `unicode` and `html` libraries at their word on where a visible character ends and which names HTML has. So do the tests.
+And these hold in every call of `mark_html` or `html_break_offsets` that returns:
+- Deleting the inserted markers restores the HTML byte for byte. `mark_html` puts them just where `html_break_offsets` says, and never two in one place.
+- A call fails exactly when the limit is below 1, or the marker is empty or isn't accepted. So the HTML never makes it fail.
+- Given the text that's found to be shown, each marker stands for a break in it, and the last five rules above hold for that text and those breaks. There, all that one entity shows is in one unit.
+- Given how the HTML is divided, each marker is in text that's shown, or just before a start tag or a tag that ends a run. So none is inside a tag, a comment or a doctype that was found.
+
+The claims are on those four calls and `joined.words_in`, and [src/rules.stet](src/rules.stet) defines their terms. They take Stet's `unicode` and `html` libraries at their word on where a visible character ends and which names HTML has. So do the tests.
 
 ## What's only tested
 - That a unit is no bigger than it has to be, and that its length is right. The proofs of the limit and of runs that fit take both as given, so they wouldn't notice if a whole word were taken for one unit.
@@ -63,6 +109,9 @@ The claims are on `break_offsets`, `mark` and `joined.words_in`, and [src/rules.
 - Which text counts as a marker that's already there, even if it has a space in it, and that marking twice adds nothing.
 - Which units are no-break spaces, and which punctuation belongs to which word. The proof about words that fit takes both as given, so it wouldn't notice if two words were taken for one.
 - Recognizing the kind of token, and scoring the places. Each cost has a test, and so does the rule that an encoded character, a conjunct or a no-break space inside a word is only broken at as a last resort. Generated tokens check that a path whose names fit is only broken after its slashes, that the style of its quotes makes no difference, that soft hyphens act as hyphens, and that words that fit with their no-break spaces are only broken after those.
+- Dividing HTML into tags and text, which elements end a run or are left alone, and what text is shown. The proofs about HTML take all of those as given.
+- Which markers are accepted in HTML, and which failure comes first. That a marker stands at the right place in the HTML for its break, and never inside an entity there.
+- That a browser finds the same tags, attributes, comments and text once a page is marked. The tests ask the tokenizer that the package uses, and no real browser.
 - That a call returns, in linear time and without a panic. Some indexes, sums and character boundaries are checked at run time.
 
-The tests in [tests/](tests) check generated texts with eleven markers against separately written rules. They also compare the breaks with a slow, plain choice of the cheapest, which shares the package's costs.
+The tests in [tests/](tests) check generated texts with eleven markers against separately written rules. They also compare the breaks with a slow, plain choice of the cheapest, which shares the package's costs. For HTML, they write a known text with random spellings and tags and expect the breaks that it has alone, and they mark generated tag soup.
