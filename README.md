@@ -58,7 +58,8 @@ fn main() {
   Console.print(breakpoints.mark_html(link, 12, "<wbr>"))
   // <a href="/usr/local/share">/usr/local/<wbr>share</a>
 
-  Console.print(breakpoints.html_break_offsets("<b>Abstract</b><i>Singleton</i>", 12, "<wbr>"))
+  offsets = breakpoints.html_break_offsets("<b>Abstract</b><i>Singleton</i>", 12, "<wbr>")
+  Console.print("{offsets}")
   // [15]
 }
 ```
@@ -83,7 +84,7 @@ Everything else takes no room, and the run goes on across it: comments, scripts,
 
 **Bad HTML** never fails, and is never repaired or sanitized. Stet's `html` tokenizer divides it into tags and text as a browser does. It builds no tree, so it can only estimate where a browser ends badly nested SVG or MathML.
 
-Time is linear here too, however deep the nesting and however many tags a run has. We measured about 90 MB a second on paragraphs of prose, and 4 MB a second on the worst shape that we found. It also needs about 10 bytes of memory for each byte that's shown.
+Time is linear here too, however deep the nesting and however many tags a run has. We measured about 90 MB a second on paragraphs of prose, and 4 MB a second on the worst shape that we found. It also needs about 10 bytes of memory for each byte that's shown, and more for each tag and entity.
 
 ## What's proved
 A *run* is the text between two breaking spaces or markers, and a *unit* is one visible character, percent escape or entity, or several that overlap. These hold for the whole text, in every call of `mark` or `break_offsets` that returns:
@@ -98,7 +99,7 @@ A *run* is the text between two breaking spaces or markers, and a *unit* is one 
 And these hold in every call of `mark_html` or `html_break_offsets` that returns:
 - Deleting the inserted markers restores the HTML byte for byte. `mark_html` puts them just where `html_break_offsets` says, and never two in one place.
 - A call fails exactly when the limit is below 1, or the marker is empty or isn't accepted. So the HTML never makes it fail.
-- Given the text that's found to be shown, each marker stands for a break in it, and the last five rules above hold for that text and those breaks. There, all that one entity shows is in one unit.
+- Given the text that's found to be shown, and which of it came from one entity, each marker stands for a break in that text. The last five rules above hold for those breaks, with what one entity shows taken as a unit.
 - Given how the HTML is divided, each marker is in text that's shown, or just before a start tag or a tag that ends a run. So none is inside a tag, a comment or a doctype that was found.
 
 The claims are on those four calls and `joined.words_in`, and [src/rules.stet](src/rules.stet) defines their terms. They take Stet's `unicode` and `html` libraries at their word on where a visible character ends and which names HTML has. So do the tests.
