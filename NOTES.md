@@ -1,15 +1,18 @@
 # Notes
 ## Open questions about the spec
-- Should text that only looks like an entity on screen be treated as one? `&amp;lt;` shows `&lt;`, and the ticket says to break what's shown as `mark` would. So for now it's one unit of 4, and a shown `&nbsp;` parts two words. The catch is that a shown `&#000…065;` is one unit however long it is, so a comment can still stretch a page that way.
+- What should happen to a name that can't be whole? The ticket doesn't say, so rules 1 and 3 come first. A name that's longer than the limit is split as if it weren't listed, and of overlapping names that don't fit together, the earlier one stays whole. "Other rules for names" has the details.
+- Does anyone call the package from C, Rust or Go? The list of names is a parameter with a default, and those languages have no defaults. So such a caller has to add an empty list when it next rebuilds the package.
 
 ## Rules that must always hold
 1. No unbroken run is longer than my limit, unless it's a single indivisible unit.
 2. A marker never lands inside a visible character, a percent escape or an HTML entity.
 3. A word that fits my limit has no marker inside it, whatever kind of space is beside it.
 4. Taking out the inserted markers gives me back my text exactly.
-5. Of all the sets of breaks that keep those rules, I get the cheapest.
+5. Of all the sets of breaks that keep those rules and rule 8, I get the cheapest.
 6. In HTML, those rules are about the text that's shown, outside the parts that are left alone, however it's spelled or tagged. Rule 4 is about my HTML, byte for byte.
 7. A browser finds the same tags, attributes, comments and text in the marked page as in mine, apart from the markers.
+8. No marker lands inside one of my names, unless rule 1 or rule 3 leaves no other way.
+9. A run that holds none of my names is marked as if there were no list.
 
 ## Other rules
 - `mark` and `break_offsets` count visible characters (Unicode graphemes) as they're written. So a wide Chinese character is 1, `%20` is 3 and `&amp;` is 5. A word can be marked that would have fitted once its entities were decoded: at 12, `&quot;Hello&quot;` is broken inside "Hello".
@@ -33,7 +36,15 @@
 - Punctuation at either end of a token stays with it, and so does a bracket or a quote with what it holds, even if a word has to be split for that. The `..` of a path counts as a name. A straight quote or a backtick opens or closes according to its neighbors, and a single one between letters is an apostrophe.
 - Among equally cheap sets of breaks, the one whose last break is latest wins, and so on backward.
 
+## Other rules for names
+- A name is compared byte for byte, so `é` doesn't match `e` with an accent after it. It's found even if it starts or ends inside a unit, as `Cafe` does before an accent, or `20th` in `%20th`.
+- A name isn't found across a marker that's already in the text, since that ends a run. It is found across a no-break space, if the name has the same one.
+- A name stays whole even if that takes more markers, or a last resort beside it.
+- To stay whole, a name has to fit the limit along with all that can't be parted from it: the rest of any unit that it starts or ends in, the rest of any word that fits, and the overlapping names that are already being kept.
+- Names are taken in the order in which they start in the run. An occurrence that can't be whole is ignored, and its places cost what they would without it. So with `GitHub` and `HubSpot`, `GitHubSpot` at 8 breaks after `GitHub`. A shorter name inside an ignored one is still kept.
+
 ## Other rules for HTML
+- Text that only looks like an entity on screen is ordinary text. `&amp;lt;` shows four characters that can be parted, and a shown `&nbsp;` doesn't part two words. A percent escape that's shown is one unit.
 - An entity counts as what it shows, so `&nbsp` is a no-break space even with no semicolon. `&fjlig;` shows two letters, so it's one unit of 2.
 - A NUL, `</>` and a byte order mark at the very start take no room, since a browser drops them.
 - A run ends at any tag of the elements that README.md lists, even at a stray end tag that a browser would ignore. `marquee` counts as a box, but `picture`, `label` and `output` don't, since text flows through them. A tag within a part that's left alone doesn't end one.
