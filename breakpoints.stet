@@ -11,10 +11,10 @@ pub module
 part src/rules, src/proofs/rules
 
 import ./src/cheapest
-import ./src/escapes
+import ./src/escapes { Form }
 import ./src/html_markers
 import ./src/joined
-import ./src/runs { Run }
+import ./src/runs { Reading, Run }
 import ./src/segments
 import ./src/shown { ShownText }
 import ./src/splice
@@ -61,31 +61,32 @@ export fn break_offsets(text: Str, limit: Int, marker: Str) -> List<Size> fails 
   // keeps the limit, with none inside a word that fits between no-break spaces. Measuring the
   // units, finding those words and scoring the places are only tested.
   claim if succeeds {
-    words_keep_rules(text, Set(), long_words, limit, marker, result)
+    words_keep_rules(text, as_written, long_words, limit, marker, result)
   }
 
   // Rules 2 and 3: a marker only goes between the visible characters of a long word.
   claim if succeeds {
     every offset in result {
-      any word in long_words { is_cut_in(text, word, offset) }
+      any word in long_words { is_cut_in(text, :written, word, offset) }
     }
   }
 
   // Rule 2: nor does it go inside an escape. Names with no semicolon are only tested.
   claim if succeeds {
-    every offset in result { not escapes.is_inside(text, offset) }
+    every offset in result { not escapes.is_inside(text, :written, offset) }
   }
 
   claim if succeeds { ascend(result) }
 
   if limit < 1 { fail :limit_below_one }
   if marker.is_empty() { fail :empty_marker }
-  text_offsets(text, Set(), limit, marker)
+  text_offsets(text, as_written, limit, marker)
 }
 
 // Returns the HTML, which can be a fragment or a whole page, with markers where `mark` would put
 // them in the text that it shows. So "&amp;" counts as 1, and a run goes on across a tag such as
-// <b>. Tags, comments and the contents of elements such as <script> and <pre> are left alone.
+// <b>. What's shown isn't read for entities again, so "&amp;lt;" is four separate characters. Tags,
+// comments and the contents of elements such as <script> and <pre> are left alone.
 //
 // The marker has to be "<wbr>", "<wbr/>", "<wbr />", or a zero-width space or a soft hyphen,
 // written as itself or as one entity with its semicolon.
@@ -122,24 +123,27 @@ export fn html_break_offsets(html: Str, limit: Int, marker: Str) -> List<Size> f
   shown_marker = html_markers.as_shown(marker) else fail :unsafe_html_marker
 
   page = shown.of_html(html)
-  breaks = text_offsets(page.text, page.ties, limit, shown_marker)
+  breaks = text_offsets(page.text, as_shown(page), limit, shown_marker)
   prove shown_keeps_rules(page, limit, shown_marker, breaks)
   breaks.map(at => page.origins[at])
 }
 
-// Returns the offsets of a text's markers. What's on the two sides of each of the `ties` is taken
-// for one unit.
-fn text_offsets(text: Str, ties: Set<Size>, limit: Int, marker: Str) -> List<Size> {
+const as_written = Reading { form: :written }
+
+fn as_shown(page: ShownText) -> Reading { Reading { form: :shown, ties: page.ties } }
+
+// Returns the offsets of a text's markers.
+fn text_offsets(text: Str, reading: Reading, limit: Int, marker: Str) -> List<Size> {
   proved require limit >= 1 and not marker.is_empty()
   spec long_words = words.longer_than(text, 0, limit, marker)
 
-  claim words_keep_rules(text, ties, long_words, limit, marker, result)
+  claim words_keep_rules(text, reading, long_words, limit, marker, result)
   claim every offset in result {
-    any word in long_words { is_cut_in(text, word, offset) }
+    any word in long_words { is_cut_in(text, reading.form, word, offset) }
   }
 
-  claim every offset in result { not escapes.is_inside(text, offset) }
-  claim every offset in result { not ties.has(offset) }
+  claim every offset in result { not escapes.is_inside(text, reading.form, offset) }
+  claim every offset in result { not reading.ties.has(offset) }
   claim ascend(result)
 
   // A visible character takes at least a byte, so most words are ruled out by their size alone.
@@ -147,15 +151,18 @@ fn text_offsets(text: Str, ties: Set<Size>, limit: Int, marker: Str) -> List<Siz
   spec var done = List<Word>()
   while words.next_longer_than(text, from, limit, marker) is some(word) {
     invariant long_words == done + words.longer_than(text, from, limit, marker)
-    invariant every offset in offsets { offset < from and not escapes.is_inside(text, offset) }
+    invariant every offset in offsets {
+      offset < from and not escapes.is_inside(text, reading.form, offset)
+    }
+
     invariant every earlier in done { earlier.end <= from }
 
     // The words that are done keep the rules, since later markers all fall after them.
-    invariant words_keep_rules(text, ties, done, limit, marker, offsets)
+    invariant words_keep_rules(text, reading, done, limit, marker, offsets)
 
-    added = word_offsets(text, ties, word, limit, marker)
-    proof one_more_word(text, ties, done, word, limit, marker, offsets, added)
-    proof escapes_stay_in_words(text, word, added)
+    added = word_offsets(text, reading, word, limit, marker)
+    proof one_more_word(text, reading, done, word, limit, marker, offsets, added)
+    proof escapes_stay_in_words(text, reading.form, word, added)
     offsets.append(added)
     spec done += [word]
     from = word.end
@@ -165,18 +172,18 @@ fn text_offsets(text: Str, ties: Set<Size>, limit: Int, marker: Str) -> List<Siz
 }
 
 // Returns the offsets in `text` of one word's markers.
-fn word_offsets(text: Str, ties: Set<Size>, word: Word, limit: Int, marker: Str) -> List<Size> {
+fn word_offsets(text: Str, reading: Reading, word: Word, limit: Int, marker: Str) -> List<Size> {
   proved require limit >= 1 and not marker.is_empty()
-  claim word_keeps_rules(text, ties, word, limit, marker, result)
-  claim every offset in result { is_cut_in(text, word, offset) }
-  claim every offset in result { not ties.has(offset) }
+  claim word_keeps_rules(text, reading, word, limit, marker, result)
+  claim every offset in result { is_cut_in(text, reading.form, word, offset) }
+  claim every offset in result { not reading.ties.has(offset) }
   claim ascend(result)
 
-  all = runs.of_word(text[word.start..word.end], marker, word.start, ties)
+  all = runs.of_word(text[word.start..word.end], marker, word.start, reading)
   var offsets = List<Size>()
   for at, run in all {
     invariant every offset in offsets { at > 0 and offset < word.start + all[at - 1].end }
-    invariant every offset in offsets { is_cut_in(text, word, offset) }
+    invariant every offset in offsets { is_cut_in(text, reading.form, word, offset) }
     invariant runs_keep_rules(all[..at], word.start, limit, offsets)
 
     added = run_offsets(run, word.start, limit)

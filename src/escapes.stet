@@ -9,6 +9,9 @@ const name_bytes = ascii_set_where(byte => byte.is_letter() or byte.is_digit())
 // The longest of the names that browsers accept without a semicolon, such as "frac12".
 const max_bare_name_size = 6
 
+// Text that a page shows has had its entities decoded, so its only escapes are percent escapes.
+pub type Form = written | shown
+
 pub type Escape =
   | percent(u8)      // "%2F", with the byte that it stands for
   | entity(Size)     // "&amp;" or "&#47;", with its size
@@ -48,7 +51,7 @@ spec fn is_named_entity(bytes: [u8]) -> Bool {
 }
 
 // Whether the bytes are exactly one escape. This leaves out a name with no semicolon.
-pub spec fn is_escape(bytes: [u8]) -> Bool {
+pub spec fn is_escape(bytes: [u8], form: Form) -> Bool {
   opaque
 
   claim if result { bytes.size >= 3 and bytes[0] is '%' | '&' }
@@ -56,23 +59,25 @@ pub spec fn is_escape(bytes: [u8]) -> Bool {
     every byte in bytes { byte is '!'..='~' }
   }
 
-  is_percent_escape(bytes) or is_numeric_entity(bytes) or is_named_entity(bytes)
+  is_percent_escape(bytes)
+    or (form is :written and (is_numeric_entity(bytes) or is_named_entity(bytes)))
 }
 
 // Whether a break at `at` would cut an escape in two.
-pub spec fn is_inside(text: [u8], at: Int) -> Bool {
+pub spec fn is_inside(text: [u8], form: Form, at: Int) -> Bool {
   any start in 0..at {
-    any end in at + 1..=text.size { is_escape(text[start..end]) }
+    any end in at + 1..=text.size { is_escape(text[start..end], form) }
   }
 }
 
 // Returns the escape that `text` starts with, if any.
-pub fn at_start(text: Str) -> Escape? {
+pub fn at_start(text: Str, form: Form = :written) -> Escape? {
   claim every size in 0..=text.size {
-    if is_escape(text.bytes[..size]) { result is some(escape) and size <= escape.size() }
+    if is_escape(text.bytes[..size], form) { result is some(escape) and size <= escape.size() }
   }
 
   if text.starts_with("%") { return percent_escape(text) }
+  if form is :shown { return none }
   if text.starts_with("&#") { return numeric_entity(text) }
   if text.starts_with("&") { return named_entity(text) }
   none

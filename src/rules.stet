@@ -7,10 +7,10 @@ spec fn ascend(offsets: [Size]) -> Bool {
 }
 
 // Whether the offset is inside the word, but not inside one of its visible characters or escapes.
-spec fn is_cut_in(text: Str, word: Word, offset: Size) -> Bool {
+spec fn is_cut_in(text: Str, form: Form, word: Word, offset: Size) -> Bool {
   word.start < offset < word.end
     and text.slice(word.start, word.end) is some(written)
-    and units.may_cut(written, offset - word.start)
+    and units.may_cut(written, form, offset - word.start)
 }
 
 // The offsets that are in a run, or at either end of it.
@@ -20,25 +20,27 @@ spec fn within(offsets: [Size], base: Int, run: Run) -> [Size] {
 
 spec fn words_keep_rules(
   text: Str,
-  ties: Set<Size>,
+  reading: Reading,
   all: [Word],
   limit: Int,
   marker: Str,
   offsets: [Size],
 ) -> Bool {
-  every word in all { word_keeps_rules(text, ties, word, limit, marker, offsets) }
+  every word in all {
+    word_keeps_rules(text, reading, word, limit, marker, offsets)
+  }
 }
 
 spec fn word_keeps_rules(
   text: Str,
-  ties: Set<Size>,
+  reading: Reading,
   word: Word,
   limit: Int,
   marker: Str,
   offsets: [Size],
 ) -> Bool {
   opaque
-  runs_in(text, ties, word, marker) is some(all)
+  runs_in(text, reading, word, marker) is some(all)
     and runs_keep_rules(all, word.start, limit, offsets)
 }
 
@@ -98,17 +100,17 @@ spec fn page_keeps_rules(page: ShownText, limit: Int, marker: Str, offsets: [Siz
 
 spec fn shown_keeps_rules(page: ShownText, limit: Int, marker: Str, breaks: [Size]) -> Bool {
   long_words = words.longer_than(page.text, 0, limit, marker)
-  words_keep_rules(page.text, page.ties, long_words, limit, marker, breaks)
+  words_keep_rules(page.text, as_shown(page), long_words, limit, marker, breaks)
     and ascend(breaks)
     and every at in breaks {
       not page.ties.has(at)
-        and not escapes.is_inside(page.text, at)
-        and any word in long_words { is_cut_in(page.text, word, at) }
+        and not escapes.is_inside(page.text, :shown, at)
+        and any word in long_words { is_cut_in(page.text, :shown, word, at) }
     }
 }
 
 // Only claims call this. It's none if the call wouldn't return, which `word_keeps_rules` rules out.
-fn runs_in(text: Str, ties: Set<Size>, word: Word, marker: Str) -> List<Run>? {
+fn runs_in(text: Str, reading: Reading, word: Word, marker: Str) -> List<Run>? {
   if marker.is_empty() { return none }
-  runs.of_word(try text.slice(word.start, word.end), marker, word.start, ties)
+  runs.of_word(try text.slice(word.start, word.end), marker, word.start, reading)
 }

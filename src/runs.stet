@@ -1,6 +1,11 @@
 // Splits a word into unbroken runs, at the markers that it already has.
 
+import ./escapes { Form }
 import ./units { Unit }
+
+// How a text is divided into units. What's on the two sides of each of the `ties`, which are
+// offsets in that text, is taken for one unit.
+pub data Reading { form: Form, ties: Set<Size> = Set() }
 
 // The offsets are in the word. A run is empty if there's nothing between two markers.
 pub data Run { start: Size, end: Size, units: List<Unit> }
@@ -22,18 +27,17 @@ pub spec fn make_up(word: [u8], marker: [u8], runs: [Run]) -> Bool {
     and last.end == word.size
 }
 
-pub spec fn may_cut_between(word: Str, run: [Unit]) -> Bool {
-  every at in 1..run.size { units.may_cut(word, run[at].start) }
+pub spec fn may_cut_between(word: Str, form: Form, run: [Unit]) -> Bool {
+  every at in 1..run.size { units.may_cut(word, form, run[at].start) }
 }
 
-// Returns the word's runs, in order. It starts at `base` in its text, and no unit is cut off at one
-// of that text's `ties`.
-pub fn of_word(word: Str, marker: Str, base: Size, ties: Set<Size>) -> List<Run> {
+// Returns the word's runs, in order. It starts at `base` in its text.
+pub fn of_word(word: Str, marker: Str, base: Size, reading: Reading) -> List<Run> {
   proved require not marker.is_empty()
   claim make_up(word, marker, result)
-  claim every run in result { may_cut_between(word, run.units) }
+  claim every run in result { may_cut_between(word, reading.form, run.units) }
   claim every run in result {
-    every at in 1..run.units.size { not ties.has(base + run.units[at].start) }
+    every at in 1..run.units.size { not reading.ties.has(base + run.units[at].start) }
   }
 
   claim every run in result {
@@ -44,7 +48,8 @@ pub fn of_word(word: Str, marker: Str, base: Size, ties: Set<Size>) -> List<Run>
     every at in 0..later { result[at].end < result[later].start }
   }
 
-  all = units.join_at(word, units.split(word), base, ties)
+  form = reading.form
+  all = units.join_at(word, form, units.split(word, form), base, reading.ties)
   if not word.contains(marker) { return [Run { start: 0, end: word.size, units: all }] }
 
   var runs = List<Run>(), run = List<Unit>(), run_start = 0
@@ -57,14 +62,14 @@ pub fn of_word(word: Str, marker: Str, base: Size, ties: Set<Size>) -> List<Run>
     )
 
     var start = max(unit.start, run_start)
-    if find_marker(word, unit, start, marker) is some(at) {
-      if start < at { run.push(part_of(word, unit, start, at)) }
+    if find_marker(word, form, unit, start, marker) is some(at) {
+      if start < at { run.push(part_of(word, form, unit, start, at)) }
       runs.push(Run { start: run_start, end: at, units: replace(edit run, []) })
       run_start = at + marker.size
       start = run_start
     }
 
-    if start < unit.end { run.push(part_of(word, unit, start, unit.end)) }
+    if start < unit.end { run.push(part_of(word, form, unit, start, unit.end)) }
   }
 
   runs.push(Run { start: run_start, end: word.size, units: run })
@@ -73,7 +78,7 @@ pub fn of_word(word: Str, marker: Str, base: Size, ties: Set<Size>) -> List<Run>
 
 // Returns the offset of a marker that starts in the unit, at or after `from`. A mere part of the
 // unit doesn't count, such as the ";" of "&amp;".
-fn find_marker(word: Str, unit: Unit, from: Size, marker: Str) -> Size? {
+fn find_marker(word: Str, form: Form, unit: Unit, from: Size, marker: Str) -> Size? {
   claim if result is some(at) { from <= at < unit.end and appears_at(word, marker, at) }
 
   // A unit has only one base. Trying just the first match keeps a huge unit's time linear.
@@ -81,7 +86,7 @@ fn find_marker(word: Str, unit: Unit, from: Size, marker: Str) -> Size? {
   for at in from..unit.end {
     if not word.bytes[at..].starts_with(marker) { continue }
     end = at + marker.size
-    if end > unit.end or (is_first and is_base(word[unit.start..at], word[end..unit.end])) {
+    if end > unit.end or (is_first and is_base(word[unit.start..at], word[end..unit.end], form)) {
       return at
     }
 
@@ -93,12 +98,12 @@ fn find_marker(word: Str, unit: Unit, from: Size, marker: Str) -> Size? {
 
 // Whether the rest of a unit would cling to anything that stood between `before` and `after`, as a
 // stray accent does to the "&shy;" that was inserted in front of it.
-fn is_base(before: Str, after: Str) -> Bool {
-  (before.is_empty() and after.is_empty()) or units.split("{before}*{after}").size == 1
+fn is_base(before: Str, after: Str, form: Form) -> Bool {
+  (before.is_empty() and after.is_empty()) or units.split("{before}*{after}", form).size == 1
 }
 
 // A marker can share a unit with the text beside it, as the ">" of "<wbr>" does with an accent.
-fn part_of(word: Str, unit: Unit, start: Size, end: Size) -> Unit {
+fn part_of(word: Str, form: Form, unit: Unit, start: Size, end: Size) -> Unit {
   if start == unit.start and end == unit.end { return unit }
-  units.single(word, start, end)
+  units.single(word, start, end, form)
 }

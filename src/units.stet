@@ -2,7 +2,7 @@
 
 import html
 import unicode
-import ./escapes { Escape }
+import ./escapes { Escape, Form }
 import ./words
 
 // Stands for a byte of a percent-encoded character beyond ASCII, which is most often a letter.
@@ -52,27 +52,33 @@ pub spec fn is_between_characters(word: Str, at: Int) -> Bool {
   }
 }
 
-pub spec fn may_cut(word: Str, at: Int) -> Bool {
+pub spec fn may_cut(word: Str, form: Form, at: Int) -> Bool {
   opaque
-  is_between_characters(word, at) and not escapes.is_inside(word, at)
+  is_between_characters(word, at) and not escapes.is_inside(word, form, at)
 }
 
 // Returns units that cover the word, in order.
-pub fn split(word: Str) -> List<Unit> {
+pub fn split(word: Str, form: Form = :written) -> List<Unit> {
   claim cover(result, 0, word.size)
-  claim every unit in result { may_cut(word, unit.start) }
+  claim every unit in result { may_cut(word, form, unit.start) }
 
-  units = split_as_written(word)
-  if word.has('&') { join_as_decoded(word, units) } else { units }
+  units = split_as_written(word, form)
+  if form is :written and word.has('&') { join_as_decoded(word, units) } else { units }
 }
 
 // Joins each unit to the one before it if it starts at one of the `ties`. Those are offsets in a
 // text where the word starts at `base`.
-pub fn join_at(word: Str, take units: List<Unit>, base: Size, ties: Set<Size>) -> List<Unit> {
+pub fn join_at(
+  word: Str,
+  form: Form,
+  take units: List<Unit>,
+  base: Size,
+  ties: Set<Size>,
+) -> List<Unit> {
   proved require cover(units, 0, word.size)
-  proved require every unit in units { may_cut(word, unit.start) }
+  proved require every unit in units { may_cut(word, form, unit.start) }
   claim cover(result, 0, word.size)
-  claim every unit in result { may_cut(word, unit.start) }
+  claim every unit in result { may_cut(word, form, unit.start) }
   claim every at in 1..result.size { not ties.has(base + result[at].start) }
 
   if ties.is_empty() { return units }
@@ -96,13 +102,13 @@ pub fn join_at(word: Str, take units: List<Unit>, base: Size, ties: Set<Size>) -
 }
 
 // Returns the bytes from `start` to `end` as one unit.
-pub fn single(word: Str, start: Size, end: Size) -> Unit {
+pub fn single(word: Str, start: Size, end: Size, form: Form = :written) -> Unit {
   require start < end and word.slice(start, end) is not none
 
   written = word[start..end]
-  parts = split_as_written(written)
+  parts = split_as_written(written, form)
   Unit {
-    ..unit_at(word[..end], start),
+    ..unit_at(word[..end], form, start),
     end,
     length: unicode.grapheme_count(written),
     ending: parts[parts.size - 1].ending,
@@ -110,26 +116,26 @@ pub fn single(word: Str, start: Size, end: Size) -> Unit {
 }
 
 // Cuts the word at each boundary between visible characters that isn't inside an escape.
-fn split_as_written(word: Str) -> List<Unit> {
+fn split_as_written(word: Str, form: Form) -> List<Unit> {
   claim cover(result, 0, word.size)
-  claim every unit in result { may_cut(word, unit.start) }
+  claim every unit in result { may_cut(word, form, unit.start) }
 
   var units = List<Unit>(), start = 0, escape_end = 0
   while start < word.size {
     invariant is_between_characters(word, start)
-    invariant escapes_end_by(word, start, escape_end)
+    invariant escapes_end_by(word, form, start, escape_end)
 
     end = character_end(word, start) else panic("a character ends at a boundary")
-    if start >= escape_end { units.push(unit_at(word, start)) }
+    if start >= escape_end { units.push(unit_at(word, form, start)) }
     edit unit = units[units.size - 1]
     unit.end = end
     unit.length += 1
 
     // An escape can start inside a visible character, after a prefix such as U+0600.
     for at in start..end {
-      if word[at] is '%' | '&' and escapes.at_start(word[at..]) is some(escape) {
+      if word[at] is '%' | '&' and escapes.at_start(word[at..], form) is some(escape) {
         escape_end = max(escape_end, at + escape.size())
-        if at > start { unit.ending = unit_at(word, at).ending }
+        if at > start { unit.ending = unit_at(word, form, at).ending }
       }
     }
 
@@ -141,9 +147,11 @@ fn split_as_written(word: Str) -> List<Unit> {
 }
 
 // Whether each escape that starts before `before` is over by `limit`.
-spec fn escapes_end_by(word: [u8], before: Int, limit: Int) -> Bool {
+spec fn escapes_end_by(word: [u8], form: Form, before: Int, limit: Int) -> Bool {
   every start in 0..before {
-    every end in start..=word.size { end <= limit or not escapes.is_escape(word[start..end]) }
+    every end in start..=word.size {
+      end <= limit or not escapes.is_escape(word[start..end], form)
+    }
   }
 }
 
@@ -153,9 +161,9 @@ fn character_end(word: Str, start: Size) -> Size? {
 }
 
 // Returns an empty unit that reads as the character or the escape at `start`.
-fn unit_at(word: Str, start: Size) -> Unit {
+fn unit_at(word: Str, form: Form, start: Size) -> Unit {
   rest = word[start..]
-  escape = escapes.at_start(rest)
+  escape = escapes.at_start(rest, form)
   (first, last) = match escape {
     none => twice(reading_of(rest))
     some(:percent(byte)) => twice(if byte < 0x80 { Char(byte) } else { encoded_letter })
@@ -202,9 +210,9 @@ fn last_char(text: Str) -> Char {
 // Joins the units that make one visible character once entities are decoded, such as "e&#x301;".
 fn join_as_decoded(word: Str, units: [Unit]) -> List<Unit> {
   proved require cover(units, 0, word.size)
-  proved require every unit in units { may_cut(word, unit.start) }
+  proved require every unit in units { may_cut(word, :written, unit.start) }
   claim cover(result, 0, word.size)
-  claim every unit in result { may_cut(word, unit.start) }
+  claim every unit in result { may_cut(word, :written, unit.start) }
 
   var decoded = "", decoded_starts = List<Size>()
   for unit in units {

@@ -55,13 +55,20 @@ pub fn unmarked(text: Str, marker: Str) -> Text {
 
 fn is_between_characters(text: Str, at: Int) -> Bool { unicode.grapheme_start(text, at) == at }
 
-pub fn may_break(text: Str, at: Int) -> Bool {
+// This is for text that a page shows, which has no entities.
+pub fn may_break_shown(text: Str, at: Int) -> Bool {
   if not is_between_characters(text, at) { return false }
   for start in max(0, at - 2)..at {
     is_escape =
       text[start] == '%' and text.slice(start + 1, start + 3)?.parse_digits(16) is not none
     if is_escape { return false }
   }
+
+  true
+}
+
+pub fn may_break(text: Str, at: Int) -> Bool {
+  if not may_break_shown(text, at) { return false }
 
   // A browser shows the same thing with a break here, and the break is between its characters.
   left = html.unescape(text[..at])

@@ -86,8 +86,18 @@ test "what's shown isn't read as HTML again" {
   check("ab&amp;shy;·cd", 7, "&shy;")
 }
 
-test "what only looks like an entity on screen is a unit, as it is in plain text" {
-  check("a·&amp;lt;·b", 1)
+test "what only looks like an entity on screen is ordinary text" {
+  (expected, limit) = each(
+    ("a·&amp;·l·t·;·%20·b", 1),
+    ("&amp;#000000·000000·65;", 8),
+    ("e·&amp;·#·x·3·0·1·;", 1),
+    ("a·&amp;·r·e·g", 1),
+    // These are scored by their "&" and ";", and not as a slash or a no-break space.
+    ("a/·b&amp;sol;cd", 9),
+    ("ab/·c&amp;nbsp;d", 9),
+  )
+
+  check(expected, limit)
 }
 
 test "a soft hyphen counts as a break if the marker is one" {

@@ -4,7 +4,8 @@ import breakpoints { break_offsets, html_break_offsets, mark_html }
 import html { Token }
 import random
 import unicode
-import ./helpers { Limit, awkward_text, may_break, pick, runs }
+import ./helpers { Limit, awkward_text, may_break_shown, pick, runs }
+import ./model { plain_offsets }
 
 const tag_markers: List<Text> = ["<wbr>", "<wbr/>", "<wbr />"]
 const zero_width_markers: List<Text> = ["\u{200b}", "&#8203;", "&ZeroWidthSpace;"]
@@ -66,12 +67,26 @@ fn page_showing(text: Str, seed: u64) -> Page {
 }
 
 test "a page is broken where its text would be, if that stood alone" (seed: u64, limit: Limit) {
-  text = awkward_text(seed)
+  // Alone, what looks like an entity would be read as one. The next test has those.
+  text = awkward_text(seed).replace("&", "&-")
   page = page_showing(text, seed)
   for marker in all_markers {
     alone = break_offsets(text, limit, if soft_markers.has(marker) { "\u{ad}" } else { "|" })
     expect html_break_offsets(page.source, limit, marker).map(at => Int(at))
       == alone.map(at => page.places[at])
+  }
+}
+
+test "a page gets the cheapest breaks, with no entities in what's shown" (seed: u64, limit: Limit) {
+  text = awkward_text(seed)
+  page = page_showing(text, seed)
+  usual = plain_offsets(text, :shown, limit)
+
+  // Two spaces have as many bytes as a soft hyphen.
+  soft = plain_offsets(text.replace("\u{ad}", "  "), :shown, limit)
+  for marker in all_markers {
+    expect html_break_offsets(page.source, limit, marker).map(at => Int(at))
+      == (if soft_markers.has(marker) { soft } else { usual }).map(at => page.places[at])
   }
 }
 
@@ -81,11 +96,11 @@ test "what's shown keeps the limit, and is unmarked if it fits" (seed: u64, limi
   offsets = html_break_offsets(page.source, limit, "<wbr>")
   breaks: List<Size> =
     page.places.filter_map((at, place) => if offsets.has(place) { Size.of(at) } else { none })
-  expect breaks.size == offsets.size and breaks.all(at => may_break(text, at))
+  expect breaks.size == offsets.size and breaks.all(at => may_break_shown(text, at))
 
   for (start, end) in runs(text, breaks) {
     if unicode.grapheme_count(text[start..end]) <= limit { continue }
-    for at in start + 1..end { expect not may_break(text, at) }
+    for at in start + 1..end { expect not may_break_shown(text, at) }
   }
 
   for (start, end) in runs(text, []) {

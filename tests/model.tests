@@ -5,9 +5,10 @@ import breakpoints
 import html
 import random
 import unicode
+import ../src/escapes { Form }
 import ../src/joined
 import ../src/units
-import ./helpers { Limit, awkward_text, markers, may_break, runs, unmarked }
+import ./helpers { Limit, awkward_text, markers, may_break, may_break_shown, runs, unmarked }
 
 // These make tokens of every kind, with many places that tie.
 const token_fragments =
@@ -35,24 +36,25 @@ fn syllables(seed: u64) -> Text {
 data Choice { cost: Int, latest_first: List<Size> }
 
 // The runs, their units and their lengths come from ./helpers. Only the costs are the package's.
-fn plain_offsets(text: Str, limit: Int) -> List<Size> {
+pub fn plain_offsets(text: Str, form: Form, limit: Int) -> List<Size> {
   var offsets = List<Size>()
   for (start, end) in runs(text, []) {
     run = text[start..end]
     if unicode.grapheme_count(run) <= limit { continue }
-    for at in best_breaks(run, limit) { offsets.push(start + at) }
+    for at in best_breaks(run, form, limit) { offsets.push(start + at) }
   }
 
   offsets
 }
 
-fn best_breaks(run: Str, limit: Int) -> List<Size> {
+fn best_breaks(run: Str, form: Form, limit: Int) -> List<Size> {
   var cuts = List<Size>()
   for at in 0..=run.size {
-    if may_break(run, at) { cuts.push(at) }
+    is_cut = if form is :shown { may_break_shown(run, at) } else { may_break(run, at) }
+    if is_cut { cuts.push(at) }
   }
 
-  run_units = units.split(run)
+  run_units = units.split(run, form)
   expect run_units.map(unit => unit.start) + [run.size] == cuts
   costs = joined.costs(run_units, limit)
 
@@ -77,7 +79,7 @@ fn best_breaks(run: Str, limit: Int) -> List<Size> {
 
 test "the breaks are the cheapest, and the latest of those" (seed: u64, limit: Limit) {
   text = each(tokens(seed), awkward_text(seed))
-  expect breakpoints.break_offsets(text, limit, "<wbr>") == plain_offsets(text, limit)
+  expect breakpoints.break_offsets(text, limit, "<wbr>") == plain_offsets(text, :written, limit)
 }
 
 test "a marker that's already there parts two runs, as a space does" (seed: u64, limit: Limit) {

@@ -26,7 +26,7 @@ proof fn one_more_run(
 
 proof fn others_are_ignored(
   text: Str,
-  ties: Set<Size>,
+  reading: Reading,
   word: Word,
   limit: Int,
   marker: Str,
@@ -36,13 +36,13 @@ proof fn others_are_ignored(
 ) {
   require every offset in before { offset < word.start }
   require every offset in after { offset > word.end }
-  require word_keeps_rules(text, ties, word, limit, marker, own)
-  claim word_keeps_rules(text, ties, word, limit, marker, before + own + after)
+  require word_keeps_rules(text, reading, word, limit, marker, own)
+  claim word_keeps_rules(text, reading, word, limit, marker, before + own + after)
 }
 
 proof fn one_more_word(
   text: Str,
-  ties: Set<Size>,
+  reading: Reading,
   done: [Word],
   word: Word,
   limit: Int,
@@ -50,22 +50,23 @@ proof fn one_more_word(
   offsets: [Size],
   added: [Size],
 ) {
-  require words_keep_rules(text, ties, done, limit, marker, offsets)
-  require word_keeps_rules(text, ties, word, limit, marker, added)
+  require words_keep_rules(text, reading, done, limit, marker, offsets)
+  require word_keeps_rules(text, reading, word, limit, marker, added)
   require every earlier in done { earlier.end <= word.start }
   require every offset in offsets { offset < word.start }
   require every offset in added { offset > word.start }
-  claim words_keep_rules(text, ties, done + [word], limit, marker, offsets + added)
+  claim words_keep_rules(text, reading, done + [word], limit, marker, offsets + added)
 
   prove every earlier in done {
-    word_keeps_rules(text, ties, earlier, limit, marker, offsets + added)
+    word_keeps_rules(text, reading, earlier, limit, marker, offsets + added)
   }
 
-  others_are_ignored(text, ties, word, limit, marker, offsets, added, [])
+  others_are_ignored(text, reading, word, limit, marker, offsets, added, [])
 }
 
 // An escape is all printable ASCII, so one that's cut by an offset lies wholly in that word.
-proof fn escapes_stay_in_words(text: Str, word: Word, offsets: [Size]) {
-  require words.stands_apart(text, word), every offset in offsets { is_cut_in(text, word, offset) }
-  claim every offset in offsets { not escapes.is_inside(text, offset) }
+proof fn escapes_stay_in_words(text: Str, form: Form, word: Word, offsets: [Size]) {
+  require words.stands_apart(text, word),
+    every offset in offsets { is_cut_in(text, form, word, offset) }
+  claim every offset in offsets { not escapes.is_inside(text, form, offset) }
 }
