@@ -19,6 +19,7 @@ import ./src/segments
 import ./src/shown { ShownText }
 import ./src/splice
 import ./src/units { Unit }
+import ./src/whole_names
 import ./src/words { Word }
 
 // The usual marker for plain text. In HTML, "<wbr>" is better, since it isn't copied with the text.
@@ -43,17 +44,21 @@ Problem is Shown {
 // visible characters as they're written, so "é" is 1 and "&amp;" is 5.
 //
 // A marker that's already in the text is kept, and counts as a break.
-export fn mark(text: Str, limit: Int, marker: Str) -> Text fails Problem {
+//
+// Each of the `names`, such as "GitHub", stays whole wherever it's written in just that way, unless
+// that would break the limit or put a marker in a word that fits.
+export fn mark(text: Str, limit: Int, marker: Str, names: [Text] = []) -> Text fails Problem {
   claim fails == (limit < 1 or marker.is_empty())
   claim if succeeds {
-    splice.removed(result, break_offsets(text, limit, marker), marker) == text.bytes
+    splice.removed(result, break_offsets(text, limit, marker, names), marker) == text.bytes
   }
 
-  splice.insert(text, break_offsets(text, limit, marker), marker)
+  splice.insert(text, break_offsets(text, limit, marker, names), marker)
 }
 
 // Returns the byte offsets in `text` where `mark` inserts a marker, in ascending order.
-export fn break_offsets(text: Str, limit: Int, marker: Str) -> List<Size> fails Problem {
+export fn break_offsets(text: Str, limit: Int, marker: Str, names: [Text] = []) -> List<Size>
+    fails Problem {
   claim fails == (limit < 1 or marker.is_empty())
   spec long_words = words.longer_than(text, 0, limit, marker)
 
@@ -61,7 +66,7 @@ export fn break_offsets(text: Str, limit: Int, marker: Str) -> List<Size> fails 
   // keeps the limit, with none inside a word that fits between no-break spaces. Measuring the
   // units, finding those words and scoring the places are only tested.
   claim if succeeds {
-    words_keep_rules(text, as_written, long_words, limit, marker, result)
+    words_keep_rules(text, as_written, long_words, limit, marker, names, result)
   }
 
   // Rules 2 and 3: a marker only goes between the visible characters of a long word.
@@ -80,7 +85,7 @@ export fn break_offsets(text: Str, limit: Int, marker: Str) -> List<Size> fails 
 
   if limit < 1 { fail :limit_below_one }
   if marker.is_empty() { fail :empty_marker }
-  text_offsets(text, as_written, limit, marker)
+  text_offsets(text, as_written, limit, marker, names)
 }
 
 // Returns the HTML, which can be a fragment or a whole page, with markers where `mark` would put
@@ -90,24 +95,27 @@ export fn break_offsets(text: Str, limit: Int, marker: Str) -> List<Size> fails 
 //
 // The marker has to be "<wbr>", "<wbr/>", "<wbr />", or a zero-width space or a soft hyphen,
 // written as itself or as one entity with its semicolon.
-export fn mark_html(html: Str, limit: Int, marker: Str) -> Text fails Problem {
+//
+// The `names` are plain text, and are looked for in what's shown, so "AT&T" finds "AT&amp;T".
+export fn mark_html(html: Str, limit: Int, marker: Str, names: [Text] = []) -> Text fails Problem {
   claim fails == (limit < 1 or marker.is_empty() or html_markers.as_shown(marker) is none)
   claim if succeeds {
-    splice.removed(result, html_break_offsets(html, limit, marker), marker) == html.bytes
+    splice.removed(result, html_break_offsets(html, limit, marker, names), marker) == html.bytes
   }
 
-  splice.insert(html, html_break_offsets(html, limit, marker), marker)
+  splice.insert(html, html_break_offsets(html, limit, marker, names), marker)
 }
 
 // Returns the byte offsets in `html` where `mark_html` inserts a marker, in ascending order.
-export fn html_break_offsets(html: Str, limit: Int, marker: Str) -> List<Size> fails Problem {
+export fn html_break_offsets(html: Str, limit: Int, marker: Str, names: [Text] = []) -> List<Size>
+    fails Problem {
   claim fails == (limit < 1 or marker.is_empty() or html_markers.as_shown(marker) is none)
 
   // Rule 6: the markers stand for breaks that keep the rules in the text that's shown. Working out
   // that text is only tested.
   claim if succeeds {
     html_markers.as_shown(marker) is some(acts_as)
-      and page_keeps_rules(shown.of_html(html), limit, acts_as, result)
+      and page_keeps_rules(shown.of_html(html), limit, acts_as, names, result)
   }
 
   // Rule 7: a marker is only in text that's shown, or just before a tag. Dividing the HTML is only
@@ -123,8 +131,8 @@ export fn html_break_offsets(html: Str, limit: Int, marker: Str) -> List<Size> f
   shown_marker = html_markers.as_shown(marker) else fail :unsafe_html_marker
 
   page = shown.of_html(html)
-  breaks = text_offsets(page.text, as_shown(page), limit, shown_marker)
-  prove shown_keeps_rules(page, limit, shown_marker, breaks)
+  breaks = text_offsets(page.text, as_shown(page), limit, shown_marker, names)
+  prove shown_keeps_rules(page, limit, shown_marker, names, breaks)
   breaks.map(at => page.origins[at])
 }
 
@@ -133,11 +141,11 @@ const as_written = Reading { form: :written }
 fn as_shown(page: ShownText) -> Reading { Reading { form: :shown, ties: page.ties } }
 
 // Returns the offsets of a text's markers.
-fn text_offsets(text: Str, reading: Reading, limit: Int, marker: Str) -> List<Size> {
+fn text_offsets(text: Str, reading: Reading, limit: Int, marker: Str, names: [Text]) -> List<Size> {
   proved require limit >= 1 and not marker.is_empty()
   spec long_words = words.longer_than(text, 0, limit, marker)
 
-  claim words_keep_rules(text, reading, long_words, limit, marker, result)
+  claim words_keep_rules(text, reading, long_words, limit, marker, names, result)
   claim every offset in result {
     any word in long_words { is_cut_in(text, reading.form, word, offset) }
   }
@@ -158,10 +166,10 @@ fn text_offsets(text: Str, reading: Reading, limit: Int, marker: Str) -> List<Si
     invariant every earlier in done { earlier.end <= from }
 
     // The words that are done keep the rules, since later markers all fall after them.
-    invariant words_keep_rules(text, reading, done, limit, marker, offsets)
+    invariant words_keep_rules(text, reading, done, limit, marker, names, offsets)
 
-    added = word_offsets(text, reading, word, limit, marker)
-    proof one_more_word(text, reading, done, word, limit, marker, offsets, added)
+    added = word_offsets(text, reading, word, limit, marker, names)
+    proof one_more_word(text, reading, done, word, limit, marker, names, offsets, added)
     proof escapes_stay_in_words(text, reading.form, word, added)
     offsets.append(added)
     spec done += [word]
@@ -172,22 +180,30 @@ fn text_offsets(text: Str, reading: Reading, limit: Int, marker: Str) -> List<Si
 }
 
 // Returns the offsets in `text` of one word's markers.
-fn word_offsets(text: Str, reading: Reading, word: Word, limit: Int, marker: Str) -> List<Size> {
+fn word_offsets(
+  text: Str,
+  reading: Reading,
+  word: Word,
+  limit: Int,
+  marker: Str,
+  names: [Text],
+) -> List<Size> {
   proved require limit >= 1 and not marker.is_empty()
-  claim word_keeps_rules(text, reading, word, limit, marker, result)
+  claim word_keeps_rules(text, reading, word, limit, marker, names, result)
   claim every offset in result { is_cut_in(text, reading.form, word, offset) }
   claim every offset in result { not reading.ties.has(offset) }
   claim ascend(result)
 
-  all = runs.of_word(text[word.start..word.end], marker, word.start, reading)
+  written = text[word.start..word.end]
+  all = runs.of_word(written, marker, word.start, reading)
   var offsets = List<Size>()
   for at, run in all {
     invariant every offset in offsets { at > 0 and offset < word.start + all[at - 1].end }
     invariant every offset in offsets { is_cut_in(text, reading.form, word, offset) }
-    invariant runs_keep_rules(all[..at], word.start, limit, offsets)
+    invariant runs_keep_rules(written, all[..at], word.start, limit, names, offsets)
 
-    added = run_offsets(run, word.start, limit)
-    proof one_more_run(all[..at], run, word.start, limit, offsets, added)
+    added = run_offsets(written, run, word.start, limit, names)
+    proof one_more_run(written, all[..at], run, word.start, limit, names, offsets, added)
     offsets.append(added)
   }
 
@@ -195,7 +211,7 @@ fn word_offsets(text: Str, reading: Reading, word: Word, limit: Int, marker: Str
 }
 
 // Returns the offsets of one run's markers, where its word starts at `base`.
-fn run_offsets(run: Run, base: Size, limit: Int) -> List<Size> {
+fn run_offsets(word: Str, run: Run, base: Size, limit: Int, names: [Text]) -> List<Size> {
   proved require limit >= 1 and units.cover(run.units, run.start, run.end)
   claim every offset in result { base + run.start < offset < base + run.end }
   claim every offset in result {
@@ -203,25 +219,25 @@ fn run_offsets(run: Run, base: Size, limit: Int) -> List<Size> {
   }
 
   claim ascend(result)
-  claim run_keeps_rules(run.units, base, limit, result)
+  claim run_keeps_rules(word, run.units, base, limit, names, result)
 
-  breaks_in(run.units, limit).map(at => base + run.units[at].start)
+  breaks_in(word, run.units, limit, names).map(at => base + run.units[at].start)
 }
 
 // Returns the indexes of the units that get a marker before them.
-fn breaks_in(run: [Unit], limit: Int) -> List<Size> {
+fn breaks_in(word: Str, run: [Unit], limit: Int, names: [Text]) -> List<Size> {
   proved require limit >= 1
   claim if run.sum(unit => unit.length) <= limit { result.is_empty() }
   claim every at in result { 0 < at < run.size }
   claim ascend(result)
   claim run.is_empty() or cheapest.is_allowed(columns_of(run), limit, result, run.size)
-  claim if length_of(run) > limit { is_best(run, limit, result) }
+  claim if length_of(run) > limit { is_best(word, run, limit, names, result) }
   claim if length_of(run) > limit { spares_short_words(run, limit, result) }
 
   columns = columns_of(run)
   if columns[run.size] <= limit { return [] }
 
-  cheapest.breaks(columns, joined.costs(run, limit), limit)
+  cheapest.breaks(columns, whole_names.costs(word, run, columns, limit, names), limit)
 }
 
 // Returns the length of the run before each unit, and then its whole length.

@@ -9,7 +9,7 @@ fn words_of(written: Str) -> Text {
 test "each position gets a cost, by its word" {
   run = units.split("␣a-b␣␣c/de␣!␣".replace("␣", "\u{a0}"))
   expect costs(run, 3)
-    == [0, 10000, 30000, 30000, 3, 10000, 1, 400, 20, 1200, 10000, 10000, 10000, 0]
+    == [0, 10000, 60000, 60000, 3, 10000, 1, 400, 20, 1200, 10000, 10000, 10000, 0]
 }
 
 test words_of {

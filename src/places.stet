@@ -28,8 +28,10 @@ pub table Place     | web_address: u16 | email_address: u16 | path: u16 | identi
   stranding_letter  | 1200             | 1200               | 1200      | 1200            | 1200
   stranding_mark    | 1500             | 1500               | 1500      | 1500            | 1500
   last_resort       | 10000            | 10000              | 10000     | 10000           | 10000
-  // This is in a word that fits. It's never taken, since breaking at both its ends costs less.
-  inside_short_word | 30000            | 30000              | 30000     | 30000           | 30000
+  // These two are in one of the caller's names, and in a word that fits, whose ends may be in a
+  // name. They're never taken, since breaking on both sides costs less.
+  inside_name       | 25000            | 25000              | 25000     | 25000           | 25000
+  inside_short_word | 60000            | 60000              | 60000     | 60000           | 60000
 }
 
 fn Place.cost(self, kind: Kind) -> u16 {

@@ -194,8 +194,14 @@ test "two better breaks are cheaper than splitting a word, or than a last resort
       expect 2 * better.cost(kind) < Place.inside_word.cost(kind)
     }
 
-    if better is not :last_resort | :inside_short_word {
+    if better is not :last_resort | :inside_name | :inside_short_word {
       expect 2 * better.cost(kind) < Place.last_resort.cost(kind)
     }
   }
+}
+
+test "two last resorts are cheaper than splitting a name, and two of those than a word that fits" {
+  kind = each(Kind.all)
+  expect 2 * Place.last_resort.cost(kind) < Place.inside_name.cost(kind)
+  expect 2 * Place.inside_name.cost(kind) < Place.inside_short_word.cost(kind)
 }

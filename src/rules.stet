@@ -24,10 +24,11 @@ spec fn words_keep_rules(
   all: [Word],
   limit: Int,
   marker: Str,
+  names: [Text],
   offsets: [Size],
 ) -> Bool {
   every word in all {
-    word_keeps_rules(text, reading, word, limit, marker, offsets)
+    word_keeps_rules(text, reading, word, limit, marker, names, offsets)
   }
 }
 
@@ -37,27 +38,43 @@ spec fn word_keeps_rules(
   word: Word,
   limit: Int,
   marker: Str,
+  names: [Text],
   offsets: [Size],
 ) -> Bool {
   opaque
   runs_in(text, reading, word, marker) is some(all)
-    and runs_keep_rules(all, word.start, limit, offsets)
+    and text.slice(word.start, word.end) is some(written)
+    and runs_keep_rules(written, all, word.start, limit, names, offsets)
 }
 
 // `base` is where the runs' word starts in the text.
-spec fn runs_keep_rules(all: [Run], base: Int, limit: Int, offsets: [Size]) -> Bool {
+spec fn runs_keep_rules(
+  word: Str,
+  all: [Run],
+  base: Int,
+  limit: Int,
+  names: [Text],
+  offsets: [Size],
+) -> Bool {
   every run in all {
-    run_keeps_rules(run.units, base, limit, within(offsets, base, run))
+    run_keeps_rules(word, run.units, base, limit, names, within(offsets, base, run))
   }
 }
 
 // Here `offsets` has just the run's own markers.
-spec fn run_keeps_rules(run: [Unit], base: Int, limit: Int, offsets: [Size]) -> Bool {
+spec fn run_keeps_rules(
+  word: Str,
+  run: [Unit],
+  base: Int,
+  limit: Int,
+  names: [Text],
+  offsets: [Size],
+) -> Bool {
   opaque
   if length_of(run) <= limit { return offsets.is_empty() }
   any chosen: List<Size> {
     stand_before(offsets, run, base, chosen)
-      and is_best(run, limit, chosen)
+      and is_best(word, run, limit, names, chosen)
       and spares_short_words(run, limit, chosen)
   }
 }
@@ -72,13 +89,18 @@ spec fn stand_before(offsets: [Size], run: [Unit], base: Int, chosen: [Size]) ->
 
 // Whether each piece is within the limit or is a single unit, and no other such set of breaks is
 // cheaper, or as cheap and later.
-spec fn is_best(run: [Unit], limit: Int, chosen: [Size]) -> Bool {
+spec fn is_best(word: Str, run: [Unit], limit: Int, names: [Text], chosen: [Size]) -> Bool {
   opaque
   run.size > 0
     and columns_of(run) returns _
-    and joined.costs(run, limit) returns _
+    and whole_names.costs(word, run, columns_of(run), limit, names) returns _
     and cheapest.is_allowed(columns_of(run), limit, chosen, run.size)
-    and cheapest.is_unbeaten(columns_of(run), joined.costs(run, limit), limit, chosen)
+    and cheapest.is_unbeaten(
+      columns_of(run),
+      whole_names.costs(word, run, columns_of(run), limit, names),
+      limit,
+      chosen,
+    )
 }
 
 // Whether there's no break inside a word that fits, of those that no-break spaces join in the run.
@@ -90,17 +112,29 @@ spec fn spares_short_words(run: [Unit], limit: Int, chosen: [Size]) -> Bool {
 }
 
 // Whether the offsets in the HTML stand for breaks that keep the rules in the text that it shows.
-spec fn page_keeps_rules(page: ShownText, limit: Int, marker: Str, offsets: [Size]) -> Bool {
+spec fn page_keeps_rules(
+  page: ShownText,
+  limit: Int,
+  marker: Str,
+  names: [Text],
+  offsets: [Size],
+) -> Bool {
   any breaks: List<Size> {
-    shown_keeps_rules(page, limit, marker, breaks)
+    shown_keeps_rules(page, limit, marker, names, breaks)
       and offsets.size == breaks.size
       and every index, at in breaks { page.origins.get(at) == offsets[index] }
   }
 }
 
-spec fn shown_keeps_rules(page: ShownText, limit: Int, marker: Str, breaks: [Size]) -> Bool {
+spec fn shown_keeps_rules(
+  page: ShownText,
+  limit: Int,
+  marker: Str,
+  names: [Text],
+  breaks: [Size],
+) -> Bool {
   long_words = words.longer_than(page.text, 0, limit, marker)
-  words_keep_rules(page.text, as_shown(page), long_words, limit, marker, breaks)
+  words_keep_rules(page.text, as_shown(page), long_words, limit, marker, names, breaks)
     and ascend(breaks)
     and every at in breaks {
       not page.ties.has(at)

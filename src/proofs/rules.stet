@@ -3,19 +3,21 @@
 part of breakpoints
 
 proof fn one_more_run(
+  word: Str,
   done: [Run],
   run: Run,
   base: Int,
   limit: Int,
+  names: [Text],
   offsets: [Size],
   added: [Size],
 ) {
-  require runs_keep_rules(done, base, limit, offsets),
-    run_keeps_rules(run.units, base, limit, added)
+  require runs_keep_rules(word, done, base, limit, names, offsets),
+    run_keeps_rules(word, run.units, base, limit, names, added)
   require every earlier in done { earlier.end < run.start }
   require every offset in offsets { offset < base + run.start }
   require every offset in added { base + run.start < offset < base + run.end }
-  claim runs_keep_rules(done + [run], base, limit, offsets + added)
+  claim runs_keep_rules(word, done + [run], base, limit, names, offsets + added)
 
   prove every earlier in done {
     within(offsets + added, base, earlier) == within(offsets, base, earlier)
@@ -30,14 +32,15 @@ proof fn others_are_ignored(
   word: Word,
   limit: Int,
   marker: Str,
+  names: [Text],
   before: [Size],
   own: [Size],
   after: [Size],
 ) {
   require every offset in before { offset < word.start }
   require every offset in after { offset > word.end }
-  require word_keeps_rules(text, reading, word, limit, marker, own)
-  claim word_keeps_rules(text, reading, word, limit, marker, before + own + after)
+  require word_keeps_rules(text, reading, word, limit, marker, names, own)
+  claim word_keeps_rules(text, reading, word, limit, marker, names, before + own + after)
 }
 
 proof fn one_more_word(
@@ -47,21 +50,22 @@ proof fn one_more_word(
   word: Word,
   limit: Int,
   marker: Str,
+  names: [Text],
   offsets: [Size],
   added: [Size],
 ) {
-  require words_keep_rules(text, reading, done, limit, marker, offsets)
-  require word_keeps_rules(text, reading, word, limit, marker, added)
+  require words_keep_rules(text, reading, done, limit, marker, names, offsets)
+  require word_keeps_rules(text, reading, word, limit, marker, names, added)
   require every earlier in done { earlier.end <= word.start }
   require every offset in offsets { offset < word.start }
   require every offset in added { offset > word.start }
-  claim words_keep_rules(text, reading, done + [word], limit, marker, offsets + added)
+  claim words_keep_rules(text, reading, done + [word], limit, marker, names, offsets + added)
 
   prove every earlier in done {
-    word_keeps_rules(text, reading, earlier, limit, marker, offsets + added)
+    word_keeps_rules(text, reading, earlier, limit, marker, names, offsets + added)
   }
 
-  others_are_ignored(text, reading, word, limit, marker, offsets, added, [])
+  others_are_ignored(text, reading, word, limit, marker, names, offsets, added, [])
 }
 
 // An escape is all printable ASCII, so one that's cut by an offset lies wholly in that word.
