@@ -48,6 +48,32 @@ pub fn awkward_text(seed: u64) -> Text {
   text
 }
 
+// Returns some pieces of the text to use as names, so they often overlap, or cut a unit in two.
+pub fn names_in(text: Str, seed: u64) -> List<Text> {
+  var rng = random.new(~seed), names = List<Text>()
+  chars = text.char_list()
+  for _ in 0..rng.below(12) {
+    start = rng.below(chars.size + 1)
+    names.push(Text.from_chars(chars[start..].first_items(rng.below(10))))
+  }
+
+  names
+}
+
+// Returns the start and end of each occurrence of a name, in order.
+pub fn occurrences(run: Str, names: [Text]) -> List<(Int, Int)> {
+  var found = List<(Int, Int)>()
+  for at in 0..run.size {
+    for name in names {
+      if name.size > 0 and run.slice(at, at + name.size) == name {
+        found.push((at, at + name.size))
+      }
+    }
+  }
+
+  found
+}
+
 // The rules below don't look for markers, so they're given a text whose only ones are also gaps.
 pub fn unmarked(text: Str, marker: Str) -> Text {
   if gaps.contains(marker) { text } else { text.replace(marker, "") }

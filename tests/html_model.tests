@@ -4,7 +4,7 @@ import breakpoints { break_offsets, html_break_offsets, mark_html }
 import html { Token }
 import random
 import unicode
-import ./helpers { Limit, awkward_text, may_break_shown, pick, runs }
+import ./helpers { Limit, awkward_text, may_break_shown, names_in, pick, runs }
 import ./model { plain_offsets }
 
 const tag_markers: List<Text> = ["<wbr>", "<wbr/>", "<wbr />"]
@@ -88,6 +88,16 @@ test "a page gets the cheapest breaks, with no entities in what's shown" (seed: 
     expect html_break_offsets(page.source, limit, marker).map(at => Int(at))
       == (if soft_markers.has(marker) { soft } else { usual }).map(at => page.places[at])
   }
+}
+
+test "a page keeps the names whole, however they're spelled or tagged" (seed: u64, limit: Limit) {
+  text = awkward_text(seed)
+  page = page_showing(text, seed)
+  names = names_in(text, seed)
+  expect html_break_offsets(page.source, limit, "<wbr>", names).map(at => Int(at))
+    == plain_offsets(text, :shown, limit, names).map(at => page.places[at])
+  expect mark_html(page.source, limit, "<wbr>", names).replace("<wbr>", "")
+    == page.source.replace("<wbr>", "")
 }
 
 test "what's shown keeps the limit, and is unmarked if it fits" (seed: u64, limit: Limit) {

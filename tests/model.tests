@@ -8,7 +8,9 @@ import unicode
 import ../src/escapes { Form }
 import ../src/joined
 import ../src/units
-import ./helpers { Limit, awkward_text, markers, may_break, may_break_shown, runs, unmarked }
+import ./helpers {
+  Limit, awkward_text, markers, may_break, may_break_shown, names_in, occurrences, runs, unmarked,
+}
 
 // These make tokens of every kind, with many places that tie.
 const token_fragments =
@@ -35,19 +37,45 @@ fn syllables(seed: u64) -> Text {
 
 data Choice { cost: Int, latest_first: List<Size> }
 
-// The runs, their units and their lengths come from ./helpers. Only the costs are the package's.
-pub fn plain_offsets(text: Str, form: Form, limit: Int) -> List<Size> {
+// The runs, their units and their lengths come from ./helpers. Only the costs and the words between
+// no-break spaces are the package's.
+pub fn plain_offsets(text: Str, form: Form, limit: Int, names: [Text] = []) -> List<Size> {
   var offsets = List<Size>()
   for (start, end) in runs(text, []) {
     run = text[start..end]
     if unicode.grapheme_count(run) <= limit { continue }
-    for at in best_breaks(run, form, limit) { offsets.push(start + at) }
+    for at in best_breaks(run, form, limit, names) { offsets.push(start + at) }
   }
 
   offsets
 }
 
-fn best_breaks(run: Str, form: Form, limit: Int) -> List<Size> {
+// Returns the cuts that aren't inside any of the spans.
+fn outside(cuts: [Size], spans: [(Int, Int)]) -> List<Size> {
+  cuts.filter(at => not spans.any(((start, end)) => start < at < end))
+}
+
+// Whether the run can be broken within the limit, leaving all of the spans whole.
+fn can_keep(run: Str, cuts: [Size], spans: [(Int, Int)], limit: Int) -> Bool {
+  open = outside(cuts, spans)
+  for at in 1..open.size {
+    (start, end) = (open[at - 1], open[at])
+    is_one_unit = not cuts.any(cut => start < cut < end)
+    if not is_one_unit and unicode.grapheme_count(run[start..end]) > limit { return false }
+  }
+
+  true
+}
+
+fn short_words(run: Str, form: Form, limit: Int) -> List<(Int, Int)> {
+  run_units = units.split(run, form)
+  words: List<(Int, Int)> = joined.words_in(run_units)
+    .map(word => (Int(run_units[word.start].start), Int(run_units[word.end - 1].end)))
+
+  words.filter(((start, end)) => unicode.grapheme_count(run[start..end]) <= limit)
+}
+
+fn best_breaks(run: Str, form: Form, limit: Int, names: [Text]) -> List<Size> {
   var cuts = List<Size>()
   for at in 0..=run.size {
     is_cut = if form is :shown { may_break_shown(run, at) } else { may_break(run, at) }
@@ -58,11 +86,25 @@ fn best_breaks(run: Str, form: Form, limit: Int) -> List<Size> {
   expect run_units.map(unit => unit.start) + [run.size] == cuts
   costs = joined.costs(run_units, limit)
 
+  short = short_words(run, form, limit)
+  var kept = List<(Int, Int)>()
+  for name in occurrences(run, names) {
+    if can_keep(run, cuts, short + kept + [name], limit) { kept.push(name) }
+  }
+
+  open = outside(cuts, kept)
+
   // best[end] is the best way to get to cuts[end], and break there.
   var best: List<Choice> = [Choice { cost: 0, latest_first: [] }]
   for end in 1..cuts.size {
+    if not open.has(cuts[end]) {
+      best.push(Choice { cost: 0, latest_first: [] })  // No piece starts here, so it's never read.
+      continue
+    }
+
     var choices = List<Choice>()
     for start in 0..end {
+      if not open.has(cuts[start]) { continue }
       if end - start > 1 and unicode.grapheme_count(run[cuts[start]..cuts[end]]) > limit {
         continue
       }
@@ -82,6 +124,36 @@ test "the breaks are the cheapest, and the latest of those" (seed: u64, limit: L
   expect breakpoints.break_offsets(text, limit, "<wbr>") == plain_offsets(text, :written, limit)
 }
 
+test "the breaks are the cheapest that leave the names whole" (seed: u64, limit: Limit) {
+  text = each(tokens(seed), awkward_text(seed), syllables(seed))
+  names = names_in(text, seed)
+  expected = plain_offsets(text, :written, limit, names)
+  expect breakpoints.break_offsets(text, limit, "<wbr>", names) == expected
+  expect breakpoints.break_offsets(text, limit, "<wbr>", names.reversed() + names) == expected
+}
+
+// This doesn't look at which of two names comes first.
+test "a name is only split if it can't be whole along with those that are" (
+  seed: u64,
+  limit: Limit,
+) {
+  text = each(tokens(seed), awkward_text(seed))
+  names = names_in(text, seed)
+  for (run_start, run_end) in runs(text, []) {
+    run = text[run_start..run_end]
+    offsets = breakpoints.break_offsets(run, limit, "<wbr>", names)
+    cuts = List.filled_by(run.size + 1, at => Size(at)).filter(at => may_break(run, at))
+    short = short_words(run, :written, limit)
+    expect outside(offsets, short) == offsets
+
+    all = occurrences(run, names)
+    whole = all.filter(name => outside(offsets, [name]) == offsets)
+    for name in all {
+      expect whole.has(name) or not can_keep(run, cuts, short + whole + [name], limit)
+    }
+  }
+}
+
 test "a marker that's already there parts two runs, as a space does" (seed: u64, limit: Limit) {
   for marker in markers {
     var rng = random.new(seed)
@@ -97,6 +169,10 @@ test "a marker that's already there parts two runs, as a space does" (seed: u64,
     pieces.push(text[start..])
     expect breakpoints.mark(pieces.join(marker), limit, marker)
       == pieces.map(piece => breakpoints.mark(piece, limit, marker)).join(marker)
+
+    names = names_in(pieces.join(marker), seed)
+    expect breakpoints.mark(pieces.join(marker), limit, marker, names)
+      == pieces.map(piece => breakpoints.mark(piece, limit, marker, names)).join(marker)
   }
 }
 

@@ -2,10 +2,10 @@
 
 import breakpoints
 import unicode
-import ./helpers { Limit, awkward_text, markers, may_break, runs, unmarked }
+import ./helpers { Limit, awkward_text, markers, may_break, names_in, runs, unmarked }
 
-fn check_rules(text: Str, limit: Int, marker: Str) {
-  offsets = breakpoints.break_offsets(text, limit, marker)
+fn check_rules(text: Str, limit: Int, marker: Str, names: [Text] = []) {
+  offsets = breakpoints.break_offsets(text, limit, marker, names)
   for at in offsets { expect may_break(text, at) }
 
   for (start, end) in runs(text, offsets) {
@@ -20,12 +20,13 @@ fn check_rules(text: Str, limit: Int, marker: Str) {
     }
   }
 
-  expect breakpoints.mark(text, limit, marker).replace(marker, "") == text.replace(marker, "")
+  expect breakpoints.mark(text, limit, marker, names).replace(marker, "")
+    == text.replace(marker, "")
 }
 
-fn check_marking_twice(text: Str, limit: Int, marker: Str) {
-  once = breakpoints.mark(text, limit, marker)
-  expect breakpoints.mark(once, limit, marker) == once
+fn check_marking_twice(text: Str, limit: Int, marker: Str, names: [Text] = []) {
+  once = breakpoints.mark(text, limit, marker, names)
+  expect breakpoints.mark(once, limit, marker, names) == once
 }
 
 // Returns every three fragments that can interact.
@@ -53,6 +54,28 @@ test "marking twice adds nothing" (seed: u64, limit: Limit) {
 test "marking twice adds nothing to any three fragments that can interact" {
   marker = each(markers)
   for text in tricky_texts() { check_marking_twice(text, 1, marker) }
+}
+
+test "the rules hold whatever names are listed" (seed: u64, limit: Limit) {
+  for marker in markers {
+    text = awkward_text(seed)
+    check_rules(unmarked(text, marker), limit, marker, names_in(text, seed))
+    check_marking_twice(text, limit, marker, names_in(text, seed))
+  }
+}
+
+test "a run that holds none of the names is marked as if there were no list" (
+  seed: u64,
+  limit: Limit,
+) {
+  text = awkward_text(seed)
+  names = names_in(text, seed)
+  listed = breakpoints.break_offsets(text, limit, "<wbr>", names)
+  unlisted = breakpoints.break_offsets(text, limit, "<wbr>")
+  for (start, end) in runs(text, []) {
+    if names.any(name => name.size > 0 and text[start..end].contains(name)) { continue }
+    expect listed.filter(at => start <= at <= end) == unlisted.filter(at => start <= at <= end)
+  }
 }
 
 test "the offsets restore any text, with any marker" (text: Text, limit: Limit, marker: Text) {
