@@ -62,9 +62,10 @@ export fn break_offsets(text: Str, limit: Int, marker: Str, names: [Text] = []) 
   claim fails == (limit < 1 or marker.is_empty())
   spec long_words = words.longer_than(text, 0, limit, marker)
 
-  // Rules 1, 3 and 5: a run that fits gets no marker, and any other gets the cheapest set that
-  // keeps the limit, with none inside a word that fits between no-break spaces. Measuring the
-  // units, finding those words and scoring the places are only tested.
+  // Rules 1, 3, 5 and 8: a run that fits gets no marker, and any other gets the cheapest set that
+  // keeps the limit, with none inside a word that fits between no-break spaces, or a name that fits
+  // along with all that overlaps it. Measuring the units, finding those words and scoring the
+  // places are only tested.
   claim if succeeds {
     words_keep_rules(text, as_written, long_words, limit, marker, names, result)
   }
@@ -226,13 +227,14 @@ fn run_offsets(word: Str, run: Run, base: Size, limit: Int, names: [Text]) -> Li
 
 // Returns the indexes of the units that get a marker before them.
 fn breaks_in(word: Str, run: [Unit], limit: Int, names: [Text]) -> List<Size> {
-  proved require limit >= 1
+  proved require limit >= 1 and units.are_in_order(run)
   claim if run.sum(unit => unit.length) <= limit { result.is_empty() }
   claim every at in result { 0 < at < run.size }
   claim ascend(result)
   claim run.is_empty() or cheapest.is_allowed(columns_of(run), limit, result, run.size)
   claim if length_of(run) > limit { is_best(word, run, limit, names, result) }
   claim if length_of(run) > limit { spares_short_words(run, limit, result) }
+  claim if length_of(run) > limit { spares_names(word, run, limit, names, result) }
 
   columns = columns_of(run)
   if columns[run.size] <= limit { return [] }

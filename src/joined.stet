@@ -19,11 +19,26 @@ pub spec fn favor_short_words(costs: [u16], run: [Unit], all: [Span], limit: Int
   }
 }
 
+pub spec fn is_in_short_word(run: [Unit], all: [Span], limit: Int, at: Int) -> Bool {
+  any word in all { word.start < at < word.end and is_short(run, word, limit) }
+}
+
+// Whether just the places inside the words that fit are dearer than a last resort.
+pub spec fn single_out_short_words(costs: [u16], run: [Unit], all: [Span], limit: Int) -> Bool {
+  costs.size == run.size + 1 and every at, cost in costs {
+    if is_in_short_word(run, all, limit, at) {
+      cost == Place.inside_short_word.other
+    } else {
+      cost <= Place.last_resort.other
+    }
+  }
+}
+
 // Returns the cost of a break before each unit, and then at the end. The two ends cost nothing.
 pub fn costs(run: [Unit], limit: Int) -> List<u16> {
   require run.size > 0
   claim if run.sum(unit => unit.length) > limit {
-    favor_short_words(result, run, words_in(run), limit)
+    single_out_short_words(result, run, words_in(run), limit)
   }
 
   // Most long runs are a single word.
@@ -41,7 +56,7 @@ pub fn costs(run: [Unit], limit: Int) -> List<u16> {
     }
 
     // The words that are done stay that way, since later writes all fall after them.
-    invariant favor_short_words(scored, run, all[..index], limit)
+    invariant single_out_short_words(scored, run, all[..index], limit)
 
     if index > 0 {
       scored[word.start] = places.beside_spaces(run, word.start).other

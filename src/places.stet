@@ -47,6 +47,7 @@ fn Place.cost(self, kind: Kind) -> u16 {
 // Returns the cost of a break before each unit, and then at the end. The two ends cost nothing.
 pub fn costs(run: [Unit], kind: Kind) -> List<u16> {
   require run.size > 0
+  claim result.size == run.size + 1 and every cost in result { cost <= Place.last_resort.other }
 
   // A break outside these would leave only punctuation on one side of it.
   (first, last) = outermost_names(run) else (0, run.size)

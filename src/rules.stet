@@ -1,4 +1,4 @@
-// Rules 1, 2, 3, 5 and 6 of NOTES.md, in the terms that the claims in breakpoints.stet use.
+// Rules 1, 2, 3, 5, 6 and 8 of NOTES.md, in the terms that the claims in breakpoints.stet use.
 
 part of breakpoints
 
@@ -76,6 +76,7 @@ spec fn run_keeps_rules(
     stand_before(offsets, run, base, chosen)
       and is_best(word, run, limit, names, chosen)
       and spares_short_words(run, limit, chosen)
+      and spares_names(word, run, limit, names, chosen)
   }
 }
 
@@ -92,6 +93,8 @@ spec fn stand_before(offsets: [Size], run: [Unit], base: Int, chosen: [Size]) ->
 spec fn is_best(word: Str, run: [Unit], limit: Int, names: [Text], chosen: [Size]) -> Bool {
   opaque
   run.size > 0
+    and units.are_in_order(run)
+    and length_of(run) > limit
     and columns_of(run) returns _
     and whole_names.costs(word, run, columns_of(run), limit, names) returns _
     and cheapest.is_allowed(columns_of(run), limit, chosen, run.size)
@@ -108,6 +111,19 @@ spec fn spares_short_words(run: [Unit], limit: Int, chosen: [Size]) -> Bool {
   opaque
   joined.words_in(run) returns _ and every word in joined.words_in(run) {
     if joined.is_short(run, word, limit) { cheapest.has_none_between(chosen, word.start, word.end) }
+  }
+}
+
+// Whether there's no break inside a name, where it fits along with all that overlaps it.
+spec fn spares_names(word: Str, run: [Unit], limit: Int, names: [Text], chosen: [Size]) -> Bool {
+  opaque
+  joined.words_in(run) returns _ and columns_of(run) returns _ and every from in 0..run.size {
+    every to in from..=run.size {
+      if whole_names.is_stretch(word, run, joined.words_in(run), limit, names, from, to)
+          and cheapest.fits(columns_of(run), limit, from, to) {
+        cheapest.has_none_between(chosen, from, to)
+      }
+    }
   }
 }
 

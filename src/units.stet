@@ -43,6 +43,15 @@ pub spec fn cover(units: [Unit], start: Int, end: Int) -> Bool {
     and (every unit in units { start <= unit.start and unit.end <= end })
 }
 
+// Whether each unit has some bytes, and starts where the one before it ends.
+pub spec fn are_in_order(units: [Unit]) -> Bool {
+  (every unit in units { unit.start < unit.end })
+    and (every at in 1..units.size { units[at - 1].end == units[at].start })
+    and every later in 0..units.size {
+      every at in 0..later { units[at].end <= units[later].start }
+    }
+}
+
 // Whether `at` is reached from the start of the word, by reading whole visible characters.
 pub spec fn is_between_characters(word: Str, at: Int) -> Bool {
   decreases max(at, 0)
