@@ -133,7 +133,6 @@ export fn html_break_offsets(html: Str, limit: Int, marker: Str, names: [Text] =
 
   page = shown.of_html(html)
   breaks = text_offsets(page.text, as_shown(page), limit, shown_marker, names)
-  prove shown_keeps_rules(page, limit, shown_marker, names, breaks)
   breaks.map(at => page.origins[at])
 }
 

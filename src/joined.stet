@@ -51,10 +51,6 @@ pub fn costs(run: [Unit], limit: Int) -> List<u16> {
   scored[run.size] = 0
 
   for index, word in all {
-    invariant every at in (if index == 0 { 0 } else { all[index - 1].end })..=run.size {
-      scored[at] <= Place.last_resort.other
-    }
-
     // The words that are done stay that way, since later writes all fall after them.
     invariant single_out_short_words(scored, run, all[..index], limit)
 

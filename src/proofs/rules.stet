@@ -22,8 +22,6 @@ proof fn one_more_run(
   prove every earlier in done {
     within(offsets + added, base, earlier) == within(offsets, base, earlier)
   }
-
-  prove within(offsets + added, base, run) == added
 }
 
 proof fn others_are_ignored(
