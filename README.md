@@ -19,12 +19,12 @@ fn main() {
 
 | Call | What it returns |
 |-|-|
-| `mark(text, limit, marker)` | The text with markers in it. |
-| `break_offsets(text, limit, marker)` | The byte offsets in `text` where `mark` puts them, in order. |
-| `mark_html(html, limit, marker)` | The HTML with markers in the text that it shows. |
-| `html_break_offsets(html, limit, marker)` | The byte offsets in `html` where `mark_html` puts them, in order. |
+| `mark(text, limit, marker, names)` | The text with markers in it. |
+| `break_offsets(text, limit, marker, names)` | The byte offsets in `text` where `mark` puts them, in order. |
+| `mark_html(html, limit, marker, names)` | The HTML with markers in the text that it shows. |
+| `html_break_offsets(html, limit, marker, names)` | The byte offsets in `html` where `mark_html` puts them, in order. |
 
-All four fail with `:limit_below_one` or `:empty_marker`. For the first two, the limit counts visible characters as they're written, so `é` is 1, `%20` is 3 and `&amp;` is 5. Only a single visible character, percent escape or HTML entity can exceed it, or several that overlap, as in `%41` with an accent on it. [NOTES.md](NOTES.md) has the cases where that can be long.
+The list of [`names`](#keeping-names-whole) is optional. All four fail with `:limit_below_one` or `:empty_marker`. For the first two, the limit counts visible characters as they're written, so `é` is 1, `%20` is 3 and `&amp;` is 5. Only a single visible character, percent escape or HTML entity can exceed it, or several that overlap, as in `%41` with an accent on it. [NOTES.md](NOTES.md) has the cases where that can be long.
 
 To get the text back, delete the marker at each offset, from first to last. A plain `marked.replace(marker, "")` does the same if the text had no marker of its own, and the marker can't overlap itself, as `aba` can.
 
@@ -47,8 +47,33 @@ A visible character is a Unicode grapheme, which can be less than a reader's let
 
 Time is linear in the size of the text, whatever the limit. We measured about 300 MB a second on prose, and 5 to 10 MB a second on text that's all long tokens. It also needs about 100 bytes of memory for each character of the longest run.
 
+## Keeping names whole
+Give any of the four calls a list of names, and it chooses the cheapest breaks that leave them whole:
+
+```stet
+import vendor/breakpoints
+
+const names: List<Text> = ["GitHub", "Wi-Fi", "AT&T"]
+
+fn main() {
+  Console.print(breakpoints.mark("SyncWithGitHubRepo", 12, "<wbr>", names))
+  // SyncWith<wbr>GitHubRepo
+
+  Console.print(breakpoints.mark_html("example.com/<b>AT&amp;T</b>/support", 14, "<wbr>", names))
+  // example.com/<wbr><b>AT&amp;T</b>/support
+}
+```
+
+A name is found wherever a run has exactly its characters, in the same case, whatever is beside it. The plain calls look in the text as it's written, and the HTML calls in the text that's shown. A name is never read as HTML. An empty name, or one with a space that ends a run, matches nothing, and order and repeats make no difference.
+
+**The limit comes first,** and so does a word that fits. A name that's longer than the limit is split as if it weren't listed. If overlapping names don't fit together, the one that starts first stays whole. [NOTES.md](NOTES.md) has the details.
+
+For a given list, time is still linear in the text. With 300 names, prose is about as fast as before. We measured 6 to 9 MB a second on text that's all long addresses, 2 on one huge run that holds every name, and 0.4 where all 300 match at every letter.
+
+C, Rust and Go have no optional parameters, so from those, pass an empty list for no names.
+
 ## Marking HTML
-`mark_html` takes a fragment or a whole page, and breaks the text that a reader sees, just as `mark` would break it if it stood alone:
+`mark_html` takes a fragment or a whole page, and breaks the text that a reader sees, as `mark` would break it if it stood alone:
 
 ```stet
 import vendor/breakpoints
@@ -64,7 +89,7 @@ fn main() {
 }
 ```
 
-An entity counts as what it shows, so `&amp;` is 1 and `&#32;` ends a run. If there are tags or comments at a break, the marker goes just before the first start tag among them, as in `</b><wbr><i>`, or else just before the next character.
+An entity counts as what it shows, so `&amp;` is 1 and `&#32;` ends a run. What's shown isn't read for entities again, so `&amp;lt;` is four separate characters, though a percent escape that's shown is still one unit. If there are tags or comments at a break, the marker goes just before the first start tag among them, as in `</b><wbr><i>`, or else just before the next character.
 
 **The marker** has to be `<wbr>`, `<wbr/>`, `<wbr />`, or a zero-width space or a soft hyphen, written as itself or as one entity with its semicolon. Any other fails with `:unsafe_html_marker`. If it's a soft hyphen, each one that's already in the text counts as a break. Marking twice adds nothing.
 
@@ -94,25 +119,29 @@ A *run* is the text between two breaking spaces or markers, and a *unit* is one 
 - Such a stretch ends at Unicode whitespace other than a no-break space, or at a zero-width space, unless that's inside a marker such as `<wbr />`. One with no more bytes than the limit gets no marker. Each longer one is divided into runs and units with nothing left out, and its runs are only parted where it has the marker's text.
 - A run whose units' lengths add up to no more than the limit gets no marker. In any other, each piece between markers is within the limit or is a single unit.
 - Of the words that are found between a run's no-break spaces, one whose units' lengths add up to no more than the limit has no marker inside it. Each unit that isn't taken for such a space is in a word, and a word only ends at one or at the end of its run.
+- Call a place *protected* if it's inside an occurrence of a name in its run, or inside one of those words that fit. Where everything between two other places is protected, and the units between them add up to no more than the limit, there's no marker between them. So if the limit lets a run keep all of those whole, it does.
+- The list changes no cost except inside a name, and lowers none. So a run that holds none of the names has the costs that it has with no list.
 - Given the cost of each place, no other set of breaks that keeps the limit is cheaper. Among those that are as cheap, the one whose last break is latest wins, and so on backward.
 
 And these hold in every call of `mark_html` or `html_break_offsets` that returns:
 - Deleting the inserted markers restores the HTML byte for byte. `mark_html` puts them just where `html_break_offsets` says, and never two in one place.
 - A call fails exactly when the limit is below 1, or the marker is empty or isn't accepted. So the HTML never makes it fail.
-- Given the text that's found to be shown, and which of it came from one entity, each marker stands for a break in that text. The last five rules above hold for those breaks, with what one entity shows taken as a unit.
+- Given the text that's found to be shown, and which of it came from one entity, each marker stands for a break in that text. The last seven rules above hold for those breaks, with what one entity shows taken as a unit, and with percent escapes as that text's only escapes.
 - Given how the HTML is divided, each marker is in text that's shown, or just before a start tag or a tag that ends a run. So none is inside a tag, a comment or a doctype that was found.
 
-The claims are on those four calls and `joined.words_in`, and [src/rules.stet](src/rules.stet) defines their terms. They take Stet's `unicode` and `html` libraries at their word on where a visible character ends and which names HTML has. So do the tests.
+The claims are on those four calls, `joined.words_in` and `whole_names.costs`, and [src/rules.stet](src/rules.stet) defines their terms. They take Stet's `unicode` and `html` libraries at their word on where a visible character ends and which names HTML has. So do the tests.
 
 ## What's only tested
 - That a unit is no bigger than it has to be, and that its length is right. The proofs of the limit and of runs that fit take both as given, so they wouldn't notice if a whole word were taken for one unit.
 - That no marker lands inside a name with no semicolon, such as `&nbsp`, or inside a visible character that's written with entities, such as `e&#x301;`.
 - Which text counts as a marker that's already there, even if it has a space in it, and that marking twice adds nothing.
 - Which units are no-break spaces, and which punctuation belongs to which word. The proof about words that fit takes both as given, so it wouldn't notice if two words were taken for one.
+- Which names stay whole when overlapping ones don't all fit, that one that can't be whole is ignored, and that order and repeats in the list make no difference.
 - Recognizing the kind of token, and scoring the places. Each cost has a test, and so does the rule that an encoded character, a conjunct or a no-break space inside a word is only broken at as a last resort. Generated tokens check that a path whose names fit is only broken after its slashes, that the style of its quotes makes no difference, that soft hyphens act as hyphens, and that words that fit with their no-break spaces are only broken after those.
 - Dividing HTML into tags and text, which elements end a run or are left alone, and what text is shown. The proofs about HTML take all of those as given.
+- That text that only looks like an entity on screen is scored and broken as ordinary text.
 - Which markers are accepted in HTML, and which failure comes first. That a marker stands at the right place in the HTML for its break, and never inside an entity there.
 - That a browser finds the same tags, attributes, comments and text once a page is marked. The tests ask the tokenizer that the package uses, and no real browser.
 - That a call returns, in linear time and without a panic. Some indexes, sums and character boundaries are checked at run time.
 
-The tests in [tests/](tests) check generated texts with eleven markers against separately written rules. They also compare the breaks with a slow, plain choice of the cheapest, which shares the package's costs. For HTML, they write a known text with random spellings and tags and expect the breaks that it has alone, and they mark generated tag soup.
+The tests in [tests/](tests) check generated texts with eleven markers against separately written rules. They also compare the breaks with a slow, plain choice of the cheapest, which shares the package's costs but finds the names by itself. For HTML, they write a known text with random spellings and tags and expect the breaks that the slow choice gives it, and they mark generated tag soup.
