@@ -112,33 +112,38 @@ Everything else takes no room, and the run goes on across it: comments, scripts,
 Time is linear here too, however deep the nesting and however many tags a run has. We measured about 90 MB a second on paragraphs of prose, and 4 MB a second on the worst shape that we found. It also needs about 10 bytes of memory for each byte that's shown, and more for each tag and entity.
 
 ## What's proved
-A *run* is the text between two breaking spaces or markers, and a *unit* is one visible character, percent escape or entity, or several that overlap. These hold for the whole text, in every call of `mark` or `break_offsets` that returns:
-- Deleting the inserted markers restores the text exactly. `mark` puts them just where `break_offsets` says, and never two in one place.
-- A call fails exactly when the limit is below 1 or the marker is empty.
-- No marker lands inside a percent escape, a numeric entity or a named entity with its semicolon. Nor does one land inside a visible character of a stretch between breaking spaces, as it's written.
-- Such a stretch ends at Unicode whitespace other than a no-break space, or at a zero-width space, unless that's inside a marker such as `<wbr />`. One with no more bytes than the limit gets no marker. Each longer one is divided into runs and units with nothing left out, and its runs are only parted where it has the marker's text.
-- A run whose units' lengths add up to no more than the limit gets no marker. In any other, each piece between markers is within the limit or is a single unit.
-- Of the words that are found between a run's no-break spaces, one whose units' lengths add up to no more than the limit has no marker inside it. Each unit that isn't taken for such a space is in a word, and a word only ends at one or at the end of its run.
-- Call a place *protected* if it's inside an occurrence of a name in its run, or inside one of those words that fit. Where everything between two other places is protected, and the units between them add up to no more than the limit, there's no marker between them. So if the limit lets a run keep all of those whole, it does.
-- The list changes no cost except inside a name, and lowers none. So a run that holds none of the names has the costs that it has with no list.
-- Given the cost of each place, no other set of breaks that keeps the limit is cheaper. Among those that are as cheap, the one whose last break is latest wins, and so on backward.
+A *run* is the text between two breaking spaces or markers. A *unit* is one visible character, percent escape or entity, or several that overlap.
 
-And these hold in every call of `mark_html` or `html_break_offsets` that returns:
-- Deleting the inserted markers restores the HTML byte for byte. `mark_html` puts them just where `html_break_offsets` says, and never two in one place.
-- A call fails exactly when the limit is below 1, or the marker is empty or isn't accepted. So the HTML never makes it fail.
-- Given the text that's found to be shown, and which of it came from one entity, each marker stands for a break in that text. The last seven rules above hold for those breaks, with what one entity shows taken as a unit, and with percent escapes as that text's only escapes.
-- Given how the HTML is divided, each marker is in text that's shown, or just before a start tag or a tag that ends a run. So none is inside a tag, a comment or a doctype that was found.
+**The proofs take three things as given, which are only tested:** that each unit is no bigger than it has to be, that its length is right, and what each place costs without names. So they wouldn't notice if a whole word were taken for one unit, or if the cheapest place were a poor one. They also only cover calls that return.
 
-The claims are on those four calls, `joined.words_in` and `whole_names.costs`, and [src/rules.stet](src/rules.stet) defines their terms. They take Stet's `unicode` and `html` libraries at their word on where a visible character ends and which names HTML has. So do the tests.
+### In all four calls
+- **You can get your text back.** Deleting the inserted markers restores it byte for byte. They're just where the call for offsets says, and never two in one place.
+- **Only a bad limit or marker fails.** A call fails exactly when the limit is below 1, or the marker is empty or, in HTML, isn't accepted.
+
+### In `mark` and `break_offsets`
+- **The limit is kept.** Each piece of a run is within the limit, or is a single unit. No text is overlooked, and a run only ends at a breaking space or at the marker's text. A breaking space is a zero-width space, or any Unicode whitespace but a no-break space.
+- **A run that fits gets no marker.**
+- **A word that fits between no-break spaces has no marker inside it.** Where each word ends is only tested.
+- **No marker splits a character or an escape.** That's proved for a visible character as it's written, a percent escape, a numeric entity, and a named entity with its semicolon.
+- **A name stays whole if there's room for it.** It has to fit the limit along with all that can't be parted from it: the rest of a unit, an overlapping name or a word that fits, and whatever overlaps those in turn.
+- **Names change nothing else.** The list only makes places inside a name dearer, so a run with none of the names is marked as if there were no list.
+- **The breaks are the cheapest that keep the limit.** In a tie, the set whose last break is latest wins, and so on backward.
+
+### In `mark_html` and `html_break_offsets`
+These take as given how the HTML is divided into tags and text, and what text it shows.
+- **The rules for `mark` hold in the text that's shown.** There, the only escapes are percent escapes, and no break parts what one entity shows. Carrying each break back to the right place in the HTML is only tested.
+- **No marker is inside a tag, a comment or a doctype.** Each is in text that's shown, or just before a start tag or a tag that ends a run.
+
+The claims are on the four calls, `runs.of_word`, `joined.words_in` and `whole_names.costs`, and [src/rules.stet](src/rules.stet) defines their terms. Like the tests, they trust Stet's `unicode` and `html` libraries on where a visible character ends and which entities HTML has.
 
 ## What's only tested
-- That a unit is no bigger than it has to be, and that its length is right. The proofs of the limit and of runs that fit take both as given, so they wouldn't notice if a whole word were taken for one unit.
-- That no marker lands inside a name with no semicolon, such as `&nbsp`, or inside a visible character that's written with entities, such as `e&#x301;`.
+Besides the size and length of units:
+- That no marker lands inside an entity's name with no semicolon, such as `&nbsp`, or inside a visible character that's written with entities, such as `e&#x301;`.
 - Which text counts as a marker that's already there, even if it has a space in it, and that marking twice adds nothing.
-- Which units are no-break spaces, and which punctuation belongs to which word. The proof about words that fit takes both as given, so it wouldn't notice if two words were taken for one.
+- Which units are no-break spaces, and which punctuation belongs to which word. It's proved that all the other units are in words, and that a word only ends at such a space or at the end of its run. But the proofs wouldn't notice if two words were taken for one.
 - Which names stay whole when overlapping ones don't all fit, that one that can't be whole is ignored, and that order and repeats in the list make no difference.
 - Recognizing the kind of token, and scoring the places. Each cost has a test, and so does the rule that an encoded character, a conjunct or a no-break space inside a word is only broken at as a last resort. Generated tokens check that a path whose names fit is only broken after its slashes, that the style of its quotes makes no difference, that soft hyphens act as hyphens, and that words that fit with their no-break spaces are only broken after those.
-- Dividing HTML into tags and text, which elements end a run or are left alone, and what text is shown. The proofs about HTML take all of those as given.
+- Dividing HTML into tags and text, which elements end a run or are left alone, and what text is shown.
 - That text that only looks like an entity on screen is scored and broken as ordinary text.
 - Which markers are accepted in HTML, and which failure comes first. That a marker stands at the right place in the HTML for its break, and never inside an entity there.
 - That a browser finds the same tags, attributes, comments and text once a page is marked. The tests ask the tokenizer that the package uses, and no real browser.
