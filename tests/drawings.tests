@@ -1,6 +1,9 @@
 // Marks pages with SVG and MathML in them.
 
 import breakpoints { mark_html }
+import random
+import ./browser { Dialect, harmless_markers }
+import ./helpers { pick }
 
 test "a page that's badly nested around a drawing comes back unchanged" {
   source = each(
@@ -12,4 +15,60 @@ test "a page that's badly nested around a drawing comes back unchanged" {
   )
 
   expect mark_html(source, 12, "<wbr>") == source
+}
+
+// Each of these has a rule of its own in a browser, or stands for others that share one.
+const tags = [
+  "svg math g foreignObject desc title mi mglyph annotation-xml annotation-xml/encoding=text/html",
+  "div p ul li dl dd dt h1 h2 span x a b nobr button object pre body html font/size=1 br hr image",
+  "ruby rt rtc option optgroup input script style textarea noscript xmp",
+].join(" ")
+
+// A browser reads each of these in one way inside a drawing, and in another outside it.
+const probes = "<style/> <script/> <![CDATA[><script>]]> <![CDATA[></svg></math>]]> ab ab"
+
+// Writes elements that are nested properly, except that some tags are missing and some are stray.
+fn nest(edit rng: random.Rng, names: Str, depth: Int) -> Text {
+  var source = ""
+  for _ in 0..=rng.below(2) {
+    choices = if depth == 0 { "" } else { "{names} {names} svg><foreignObject math><mi" }
+    if choices.is_empty() or rng.below(6) == 0 {
+      if rng.below(2) == 0 { source.add(pick(edit rng, probes)) }
+      continue
+    }
+
+    opening = pick(edit rng, choices)
+    if rng.below(12) > 0 { source.add("<{opening}>") }
+    if rng.below(4) > 0 { source.add(nest(edit rng, names, depth - 1)) }
+    for name in reverse opening.split_text("><").list() {
+      if rng.below(6) > 0 { source.add("</{name.cut('/').0}>") }
+    }
+  }
+
+  source
+}
+
+fn badly_nested_page(edit rng: random.Rng) -> Text {
+  // With only a few kinds of element in a page, they often meet.
+  names = List.filled_by(1 + rng.below(4), _ => pick(edit rng, tags)).join(" ")
+  doctype = if rng.below(2) == 0 { "<!DOCTYPE html>" } else { "" }
+  "{doctype}{nest(edit rng, names, 2 + rng.below(4))}ab"
+}
+
+// A fragment with no doctype could be put in a page that has quirks, or in one that doesn't.
+fn has_harmful_marker(marked: Str) -> Bool {
+  for has_quirks in [false, not marked.starts_with("<!DOCTYPE html>")] {
+    for has_old_select in [false, true] {
+      harmless = harmless_markers(marked, Dialect { has_quirks, has_old_select })
+      if harmless != marked.count("<wbr>") { return true }
+    }
+  }
+
+  false
+}
+
+test "a browser finds each marker outside any script, style or drawing" (seed: u64) {
+  var rng = random.new(seed)
+  pages = List.filled_by(100, _ => badly_nested_page(edit rng))
+  expect pages.map(page => mark_html(page, 1, "<wbr>")).filter(has_harmful_marker) == []
 }
