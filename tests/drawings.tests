@@ -17,6 +17,20 @@ test "a page that's badly nested around a drawing comes back unchanged" {
   expect mark_html(source, 12, "<wbr>") == source
 }
 
+test "the text after a drawing that leaves out end tags is marked" {
+  drawing = each(
+    "<svg><foreignObject><ul><li>a<li>b</ul></foreignObject><title/></svg>",
+    "<svg><foreignObject><div><p>a</div></foreignObject><style/></svg>",
+    "<svg><foreignObject><table><tr><td>a<td>b</table></foreignObject><title/></svg>",
+    `<svg><path d="M0 0"></svg>`,
+    "<svg><g><title/></svg>",
+    "<math><mtext><ul><li>a<li>b</ul></mtext></math>",
+  )
+
+  expect mark_html("{drawing}<p>/usr/local/share/fonts</p>", 12, "<wbr>")
+    == "{drawing}<p>/usr/local/<wbr>share/fonts</p>"
+}
+
 // Each of these has a rule of its own in a browser, or stands for others that share one.
 const tags = [
   "svg math g foreignObject desc title mi mglyph annotation-xml annotation-xml/encoding=text/html",
