@@ -13,6 +13,8 @@
 7. A browser finds the same tags, attributes, comments and text in the marked page as in mine, apart from the markers.
 8. No marker lands inside one of my names, unless rule 1 or rule 3 leaves no other way.
 9. A run that holds none of my names is marked as if there were no list.
+10. No marker lands in what a browser takes for a script, a style or a drawing, however badly my page is nested. That comes before rule 1.
+11. In valid HTML, the text after a drawing is marked as it would be after an empty one.
 
 ## Other rules
 - `mark` and `break_offsets` count visible characters (Unicode graphemes) as they're written. So a wide Chinese character is 1, `%20` is 3 and `&amp;` is 5. A word can be marked that would have fitted once its entities were decoded: at 12, `&quot;Hello&quot;` is broken inside "Hello".
@@ -49,8 +51,10 @@
 - A NUL, `</>` and a byte order mark at the very start take no room, since a browser drops them.
 - A run ends at any tag of the elements that README.md lists, even at a stray end tag that a browser would ignore. `marquee` counts as a box, but `picture`, `label` and `output` don't, since text flows through them. A tag within a part that's left alone doesn't end one.
 - The contents of an element that's left alone aren't measured. `noscript` is raw text, as it is when scripts are on.
-- Each such element lasts until its own matching end tag, or else to the end of the input, even where a browser would close it sooner, as in `<pre><svg></pre>`. Only `<svg/>` and `<math/>` are empty.
-- Inside `svg` or `math`, a `title`, `style` or `script` isn't raw text, and ends with the drawing. But after a badly nested end tag there, a browser may have left the drawing, so it lasts until its own end tag.
+- Each such element lasts until its own matching end tag, or else to the end of the input, even where a browser would close it sooner, as in `<div><pre></div>`. Only `<svg/>` and `<math/>` are empty.
+- A drawing's own `title`, `style` or `script` isn't raw text, and ends with the drawing.
+- A start tag such as `<p>` or `<br>` among a drawing's own elements ends it, as in a browser, and doesn't count as bad nesting. What follows is read as HTML, but is left alone until the `</svg>` or `</math>`.
+- The HTML in a drawing may be wrapped in a `body`, whose tags are ignored. An `html` or `head` there is bad nesting, and so is CDATA with a `>` in it, inside an HTML element.
 - `<WBR>` ends a run, but isn't accepted as the marker. A limit below 1 and an empty marker are reported before a marker that isn't accepted.
 - If the marker is a soft hyphen, each one in the text counts as a break, however it's spelled.
 - An unfinished tag or comment runs to the end.

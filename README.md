@@ -107,7 +107,13 @@ Everything else takes no room, and the run goes on across it: comments, scripts,
 
 **These are left alone:** tags, comments, doctypes, and the contents of `datalist`, `math`, `pre`, `select`, `svg`, `template` and the elements that hold raw text. Those are `iframe`, `noembed`, `noframes`, `noscript`, `plaintext`, `script`, `style`, `textarea`, `title` and `xmp`. Each lasts until its matching end tag, so **an unclosed one leaves the rest of the input unmarked.** `<svg/>` and `<math/>` are empty, and `plaintext` never ends.
 
-**Bad HTML** never fails, and is never repaired or sanitized. Stet's `html` tokenizer divides it into tags and text as a browser does. It builds no tree, so it can only estimate where a browser ends badly nested SVG or MathML.
+**Bad HTML** never fails, and is never repaired or sanitized. Stet's `html` tokenizer divides it into tags and text as a browser does.
+
+**After a badly nested drawing, the rest of the input is left unmarked,** since a marker there might land in a script, a style or the drawing. An `svg` or `math` is badly nested if a browser would have to repair it:
+- An end tag in it closes nothing that was opened in it, as in `<div><svg></div>` or `<svg></g></svg>`.
+- Or the HTML in it, as in a `foreignObject`, lacks an end tag that HTML requires, or has an element where it can't go, such as a `td` with no `table` or a link in a link.
+
+A drawing may leave its own elements unclosed, such as a `path`, and the HTML in it may leave out optional end tags, such as `</li>`.
 
 Time is linear here too, however deep the nesting and however many tags a run has. We measured about 90 MB a second on paragraphs of prose, and 4 MB a second on the worst shape that we found. It also needs about 10 bytes of memory for each byte that's shown, and more for each tag and entity.
 

@@ -2,6 +2,7 @@
 
 import html { Token }
 import html/scan
+import ./drawings
 import ./elements
 import ./left_alone { LeftAlone }
 
@@ -47,13 +48,18 @@ pub fn of_html(source: Str) -> List<Segment> {
     :start(tag) = token else continue
     skipped.open(tag)
 
-    // The tokenizer would read tags in here, as if scripts were off, so a new one starts after it.
-    // That would lose track of any SVG or MathML, but that's left alone anyway.
-    if tag.name == "noscript" and not skipped.is_in_foreign_content() {
+    // The tokenizer would read tags in a <noscript>, as if scripts were off, and can be wrong about
+    // a drawing. So a new one starts at the tag that ends them.
+    if tag.name == "noscript" {
       base = scan.raw_text_end(source, end, "noscript")
-      tokens = html.tokenizer(source[base..])
-      start = base
+    } else if elements.starts_foreign_content(tag.name) and not tag.is_self_closing {
+      base = drawings.end_of(source, tag, end) else break
+    } else {
+      continue
     }
+
+    tokens = html.tokenizer(source[base..])
+    start = base
   }
 
   found

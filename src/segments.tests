@@ -76,7 +76,7 @@ test "only its matching end tag ends an element that's left alone" {
     ("<pre><noscript></pre>a</noscript>b</pre>c", "¶¶c"),
     ("<script><!--<script></script>a--></script>b", "^b"),
     ("<plaintext>a</plaintext>b", "¶"),
-    ("<pre><svg></pre>a</svg>b", "¶¶b"),
+    ("<pre><datalist></pre>a</datalist>b", "¶b"),
     ("<svg a=b/>c</svg>d", "¶¶d"),
     ("<svg><p>a</svg>b", "¶¶b"),
   )
@@ -92,13 +92,33 @@ test "SVG and MathML are divided as a browser does" {
     `<svg><foreignObject><br><script>"</svg>a"</script></foreignObject><title/></svg>`,
     "<svg><foreignObject><noscript>a</noscript></foreignObject><title/></svg>",
     "<math><mi><textarea></math>a</textarea></mi></math>",
+    "<svg>\u{feff}<![CDATA[ > </svg> a ]]></><![CDATA[ > </svg> a ]]></svg>",
+    "<svg><foreignObject><body><p><![CDATA[a]]></p></body></foreignObject></svg>",
+    "<svg><foreignObject><noscript></foreignObject></svg>a</noscript></foreignObject></svg>",
+    "<svg><mi><style/><pre-view><template></svg>",
+    "<math><title><style/></title><annotation-xml><style/></annotation-xml></math>",
+    "<svg><desc><svg><g><b>a</b></desc></svg>",
   )
 
   expect outline("{source}z") == "¶¶z"
 }
 
-test "what a browser reads as raw text after an unclosed svg is left alone" {
-  expect outline("<div><svg><g></div><textarea></svg>a</textarea>b") == "¶¶¶b"
-  expect outline(`<a><svg></a><script>"</svg>a"</script>b`) == "^¶b"
+test "nothing is found after a drawing that's badly nested" {
+  (source, expected) = each(
+    ("<pre><svg></pre>a</svg>", "¶"),
+    ("<div><svg><g></div><textarea></svg>a</textarea>", "¶¶"),
+    (`<a><svg></a><script>"</svg>a"</script>`, "^¶"),
+    ("<svg><path/></path></svg>", "¶"),
+    ("<svg><desc><p>a</desc></svg>", "¶"),
+    ("<svg><desc><span><p>a</span></desc></svg>", "¶"),
+    ("<svg><desc><p><b><div></div></b></p></desc></svg>", "¶"),
+    ("<svg><desc><td></td></desc></svg>", "¶"),
+    ("<svg><desc><b><![CDATA[></b>]]></b></desc></svg>", "¶"),
+  )
+
+  expect outline("{source}b<p>c") == expected
+}
+
+test "one drawing's unclosed elements make no difference to the next" {
   expect outline("<svg><g></svg>a<svg><title/></svg>b") == "¶¶a¶¶b"
 }

@@ -12,6 +12,14 @@ fn check(name: Str, source: Str, limit: Int) {
   if marked.replace("<wbr>", "") != source { panic("the HTML changed") }
 }
 
+// Checks that the elements get no marker, and that the text after them does.
+fn check_skipped(name: Str, nested: Str) {
+  check("nested {name}", nested, 1)
+  if breakpoints.html_break_offsets(nested + "ab", 1, "<wbr>") != [nested.size + 1] {
+    panic("wrong breaks after nested {name}")
+  }
+}
+
 fn filled(piece: Str) -> Text { piece.repeat(size / piece.size) }
 
 fn main() {
@@ -31,6 +39,8 @@ fn main() {
     ("less-than signs", "<"),
     ("NULs", "\u{0}"),
     ("tagged accents", "<i>&#x301;</i>"),
+    ("drawings", "<svg><g><![CDATA[a]]></svg>ab"),
+    ("unclosed drawings", "<svg><desc><p>"),
     ("an unfinished tag", "<a b='c' "),
   ]
 
@@ -41,14 +51,19 @@ fn main() {
   check("attributes", "<a {List.filled_by(size / 8, at => "a{at}").join(" ")}>", 20)
   check("stray end tags", filled("<svg>") + filled("</math>"), 20)
 
-  // The count of open elements has to be right at any depth.
+  // The open elements have to be right at any depth.
   for name in ["pre", "template", "svg", "math"] {
-    nested = "<{name}>ab".repeat(size / 10) + "ab</{name}>".repeat(size / 10)
-    check("nested {name}", nested, 1)
-    if breakpoints.html_break_offsets(nested + "ab", 1, "<wbr>") != [nested.size + 1] {
-      panic("wrong breaks after nested {name}")
-    }
+    check_skipped(name, "<{name}>ab".repeat(size / 10) + "ab</{name}>".repeat(size / 10))
   }
+
+  check_skipped("paths", "<svg>{filled("<path>")}</svg>")
+  check_skipped(
+    "HTML in drawings",
+    "<svg><desc><ul><li><p>".repeat(size / 20) + "</ul></desc><style/></svg>".repeat(size / 20),
+  )
+
+  (opened, closed) = ("<span>".repeat(size / 10), "</span>".repeat(size / 10))
+  check_skipped("spans", "<math><mi>{opened}{filled("<li><p></li>")}{closed}</mi></math>")
 
   if breakpoints.html_break_offsets(filled("<b>a</b>"), 20, "<wbr>").size != size / 8 / 20 - 1 {
     panic("wrong number of breaks")

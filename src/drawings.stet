@@ -1,0 +1,182 @@
+// Finds where a browser ends an <svg> or a <math>, which the HTML standard calls foreign content.
+//
+// The tokenizer can only guess at that, since it depends on which elements are open. This follows
+// them for as long as they're nested properly, and gives up where a browser would make a repair.
+
+import html { Tag }
+import html/scan
+import ./elements
+
+// Returns the offset of the tag that ends a drawing, whose start tag is `root` and ends at `from`.
+// Returns none if the drawing never ends, or is nested too badly to be sure.
+pub fn end_of(source: Str, root: Tag, from: Size) -> Size? {
+  var drawing = Drawing {}, at = from
+  drawing.start_html(root) catch _ { return none }
+  while at < source.size {
+    next = drawing.read(source, at) catch _ { return none }
+    if drawing.open.is_empty() { return at }
+    at = next
+  }
+
+  none
+}
+
+type BadNesting {}
+
+// The open elements, from the outermost inward. A table's rows and cells aren't among them, since
+// they can only be directly in the table, and its end tag closes them all.
+type Drawing { open: List<Element> = [] }
+
+type Namespace = html | svg | math
+
+type Element { name: Text, namespace: Namespace, holds_html: Bool, within: Within }
+
+fn Drawing.innermost(self) -> read Element { @open[@open.size - 1] }
+
+// Returns the name of the innermost element, if that's an HTML element.
+fn Drawing.parent(self) -> Str? {
+  if @innermost().namespace is :html { @innermost().name[..] } else { none }
+}
+
+// Reads one token, or an element's raw text with its start tag, and returns the offset after it.
+fn Drawing.read(edit self, source: Str, at: Size) -> Size {
+  match scan.markup_at(source, at) {
+    :text => return scan.text_end(source, at)
+    :empty_end_tag => return at + "</>".size
+    :comment => return @comment_end(source, at)
+    :start_tag | :end_tag => {}
+  }
+
+  // A new tokenizer has no guess of its own about what's open.
+  var tokens = html.tokenizer(source[at..])
+  token = tokens.next() else return source.size
+  end = at + tokens.position
+  if token is :end(name) { @end(name) }
+  :start(tag) = token else return end
+
+  if not @reads_as_html(tag) {
+    if not html.is_breakout_tag(tag) {
+      @start_foreign(tag, @innermost().namespace)
+      return end
+    }
+
+    // A tag such as <p> closes the SVG or MathML around it.
+    while @open.last() is some(element) and not element.holds_html { _ = @open.pop() }
+    if @open.is_empty() { return end }
+  }
+
+  @start_html(tag)
+  if elements.has_raw_text(tag.name) { scan.raw_text_end(source, end, tag.name) } else { end }
+}
+
+// In SVG and MathML, CDATA lasts until "]]>". In HTML it's a comment, which ends at the first ">".
+fn Drawing.comment_end(self, source: Str, at: Size) -> Size {
+  as_comment = scan.comment(source, at).end
+  if not source[at..].starts_with("<![CDATA[") { return as_comment }
+
+  as_cdata = source[at..].find_bytes("]]>").map(size => at + size + "]]>".size) else source.size
+  if as_cdata != as_comment and @parent() is not none { fail BadNesting {} }
+  as_cdata
+}
+
+fn Drawing.reads_as_html(self, tag: Tag) -> Bool {
+  parent = @innermost()
+  if parent.namespace is not :math { return parent.holds_html }
+  if parent.name == "annotation-xml" { return parent.holds_html or tag.name == "svg" }
+  parent.holds_html and tag.name is not "mglyph" | "malignmark"
+}
+
+fn Drawing.start_foreign(edit self, tag: Tag, namespace: Namespace) {
+  if tag.is_self_closing { return }
+
+  holds_html = match (namespace, tag.name[..]) {
+    (:svg, "desc" | "foreignobject" | "title") | (:math, "mi" | "mn" | "mo" | "ms" | "mtext") =>
+      true
+    (:math, "annotation-xml") =>
+      tag.get("encoding")?.lower_ascii() is some("text/html" | "application/xhtml+xml")
+    else => false
+  }
+
+  within = Within { link: @open.last()?.within.link else false }
+  @open.push(Element { name: tag.name, namespace, holds_html, within })
+}
+
+fn Drawing.start_html(edit self, tag: Tag) {
+  name = tag.name
+  if name == "svg" { return @start_foreign(tag, :svg) }
+  if name == "math" { return @start_foreign(tag, :math) }
+
+  // Drawings often wrap their HTML in a <body>, and a browser ignores both of its tags.
+  if name == "body" { return }
+
+  while @parent() is some(parent) and elements.ends_at_start_tag(parent, name) { _ = @open.pop() }
+  if not @has_place_for(name) { fail BadNesting {} }
+  if html.is_void(name) or name == "image" or elements.is_table_part(name) { return }
+
+  within = @innermost().within.entering(name)
+  @open.push(Element { name, namespace: :html, holds_html: true, within })
+}
+
+// Whether a browser would put the HTML element here, without closing any other to make room.
+fn Drawing.has_place_for(self, name: Str) -> Bool {
+  within = @innermost().within
+  if within.paragraph and elements.ends_paragraph(name) { return false }
+  if elements.is_table_part(name) { return @parent() is some("table" | "template") }
+  if elements.is_heading(name) { return not elements.is_heading(@parent() else "") }
+  match name {
+    "li" => not within.item
+    "dd" | "dt" => not within.definition
+    "a" => not within.link
+    "button" | "nobr" => not within.button_or_nobr
+    "rb" | "rp" | "rt" | "rtc" => @parent() is some("ruby" | "template")
+    "frameset" | "head" | "html" | "plaintext" => false
+    else => true
+  }
+}
+
+fn Drawing.end(edit self, name: Str) {
+  if name == "body" and @innermost().holds_html { return }
+
+  // An end tag closes any SVG or MathML elements that were left open inside its own.
+  if @parent() is none {
+    while @open.pop() is some(element) and element.namespace is not :html {
+      if element.name == name { return }
+    }
+
+    fail BadNesting {}
+  }
+
+  while @parent() is some(parent) and parent != name and elements.ends_at_end_tag(parent, name) {
+    _ = @open.pop()
+  }
+
+  if elements.is_table_part(name) and @parent() is some("table" | "template") { return }
+  if @parent() != name { fail BadNesting {} }
+  _ = @open.pop()
+}
+
+// The HTML elements around a place that a start tag there could make a browser close, as an <li>
+// closes the <li> around it unless there's a list between them.
+type Within {
+  paragraph: Bool = false,
+  item: Bool = false,
+  definition: Bool = false,
+  link: Bool = false,
+  button_or_nobr: Bool = false,
+}
+
+fn Within.entering(self, name: Str) -> Within {
+  match name {
+    "p" => Within { ..self, paragraph: true }
+    "li" => Within { ..self, item: true }
+    "dd" | "dt" => Within { ..self, definition: true }
+    "a" => Within { ..self, link: true }
+    "nobr" => Within { ..self, button_or_nobr: true }
+    "button" => Within { ..self, button_or_nobr: true, paragraph: false }
+    "menu" | "ol" | "ul" => Within { ..self, item: false }
+    "dl" => Within { ..self, definition: false }
+    "object" | "select" | "table" => Within { link: @link }
+    "template" => Within {}
+    else => self
+  }
+}
