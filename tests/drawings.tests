@@ -17,6 +17,25 @@ test "a page that's badly nested around a drawing comes back unchanged" {
   expect mark_html(source, 12, "<wbr>") == source
 }
 
+test "what's open around a drawing can't put a marker in it, or in a script or a style" {
+  opening = each(
+    // The inner table closes the outer one, and the drawing with it.
+    "<table><svg><desc><table></table></desc><style/></svg>",
+    // A form in a form is ignored, so its end tag closes nothing.
+    "<form><svg><desc><form><p></form></desc></svg>",
+    // With no doctype, a table can be inside a paragraph.
+    "<svg><desc><p><table></table></desc></svg>",
+    // These ignore the start tag of the drawing or the style.
+    "<select><svg><script/></svg></select>",
+    "<select><svg><![CDATA[><script>]]></svg></select>",
+    "<select><style></select><svg></style></select>",
+    "<template><col><script></template><svg></script></template>",
+  )
+
+  source = "{opening}/usr/local/share/fonts"
+  expect mark_html(source, 12, "<wbr>") == source
+}
+
 test "the text after a drawing that leaves out end tags is marked" {
   drawing = each(
     "<svg><foreignObject><ul><li>a<li>b</ul></foreignObject><title/></svg>",
