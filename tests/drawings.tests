@@ -55,6 +55,7 @@ const tags = [
   "svg math g foreignObject desc title mi mglyph annotation-xml annotation-xml/encoding=text/html",
   "div p ul li dl dd dt h1 h2 span x a b nobr button object pre body html font/size=1 br hr image",
   "ruby rt rtc option optgroup input script style textarea noscript xmp",
+  "table table table tr td caption colgroup col form form select select template template",
 ].join(" ")
 
 // A browser reads each of these in one way inside a drawing, and in another outside it.
