@@ -55,6 +55,9 @@
 - A drawing's own `title`, `style` or `script` isn't raw text, and ends with the drawing.
 - A start tag such as `<p>` or `<br>` among a drawing's own elements ends it, as in a browser, and doesn't count as bad nesting. What follows is read as HTML, but is left alone until the `</svg>` or `</math>`.
 - The HTML in a drawing may be wrapped in a `body`, whose tags are ignored. An `html` or `head` there is bad nesting, and so is CDATA with a `>` in it, inside an HTML element.
+- What's open around a drawing counts too. A `form` in it is bad nesting if the drawing is in a form. So is a `form` or a `table`, if the drawing is in a table but may be outside its cells, as after a stray `</td>`.
+- Unless the input starts with `<!DOCTYPE html>`, a `table` in a drawing isn't relied on to close a `p`, since it doesn't in a browser's quirks mode.
+- Older browsers ignore most tags in a `select`, and all do in a `template` that starts with a `col`. There, the rest of the input is left unmarked from anything that they might read differently: a `<` in raw text, CDATA with a `>` in it, and a drawing's own `script` or `template`, or any form control or table tag in it that could close the `select`. That's so even in valid HTML, since rule 10 comes before rule 11. A `select`'s own `script` or `textarea` is fine.
 - `<WBR>` ends a run, but isn't accepted as the marker. A limit below 1 and an empty marker are reported before a marker that isn't accepted.
 - If the marker is a soft hyphen, each one in the text counts as a break, however it's spelled.
 - An unfinished tag or comment runs to the end.

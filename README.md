@@ -113,7 +113,7 @@ Everything else takes no room, and the run goes on across it: comments, scripts,
 - An end tag in it closes nothing that was opened in it, as in `<div><svg></div>` or `<svg></g></svg>`.
 - Or the HTML in it, as in a `foreignObject`, lacks an end tag that HTML requires, or has an element where it can't go, such as a `td` with no `table` or a link in a link.
 
-A drawing may leave its own elements unclosed, such as a `path`, and the HTML in it may leave out optional end tags, such as `</li>`.
+A drawing may leave its own elements unclosed, such as a `path`, and the HTML in it may leave out optional end tags, such as `</li>`. [NOTES.md](NOTES.md) has the rare cases where what's around a drawing matters, or browsers disagree, as they do about a `style` in a `select`.
 
 Time is linear here too, however deep the nesting and however many tags a run has. We measured about 90 MB a second on paragraphs of prose, and 4 MB a second on the worst shape that we found. It also needs about 10 bytes of memory for each byte that's shown, and more for each tag and entity.
 

@@ -6,14 +6,15 @@
 import html { Tag }
 import html/scan
 import ./elements
+import ./surroundings { Surroundings }
 
 // Returns the offset of the tag that ends a drawing, whose start tag is `root` and ends at `from`.
 // Returns none if the drawing never ends, or is nested too badly to be sure.
-pub fn end_of(source: Str, root: Tag, from: Size) -> Size? {
+pub fn end_of(source: Str, root: Tag, from: Size, edit page: Surroundings) -> Size? {
   var drawing = Drawing {}, at = from
-  drawing.start_html(root) catch _ { return none }
+  drawing.start_html(root, edit page) catch _ { return none }
   while at < source.size {
-    next = drawing.read(source, at) catch _ { return none }
+    next = drawing.read(source, at, edit page) catch _ { return none }
     if drawing.open.is_empty() { return at }
     at = next
   }
@@ -39,11 +40,11 @@ fn Drawing.parent(self) -> Str? {
 }
 
 // Reads one token, or an element's raw text with its start tag, and returns the offset after it.
-fn Drawing.read(edit self, source: Str, at: Size) -> Size {
+fn Drawing.read(edit self, source: Str, at: Size, edit page: Surroundings) -> Size {
   match scan.markup_at(source, at) {
     :text => return scan.text_end(source, at)
     :empty_end_tag => return at + "</>".size
-    :comment => return @comment_end(source, at)
+    :comment => return @comment_end(source, at, page)
     :start_tag | :end_tag => {}
   }
 
@@ -51,11 +52,14 @@ fn Drawing.read(edit self, source: Str, at: Size) -> Size {
   var tokens = html.tokenizer(source[at..])
   token = tokens.next() else return source.size
   end = at + tokens.position
-  if token is :end(name) { @end(name) }
+  if token is :end(name) { @end(name, edit page) }
   :start(tag) = token else return end
 
   if not @reads_as_html(tag) {
     if not html.is_breakout_tag(tag) {
+      // A browser that ignored the drawing's start tag would take these for HTML.
+      matters_as_html = tag.name is "script" | "template" or elements.ends_select(tag.name)
+      if matters_as_html and page.may_ignore_tags() { fail BadNesting {} }
       @start_foreign(tag, @innermost().namespace)
       return end
     }
@@ -65,17 +69,19 @@ fn Drawing.read(edit self, source: Str, at: Size) -> Size {
     if @open.is_empty() { return end }
   }
 
-  @start_html(tag)
+  if page.may_misread(tag.name, source[end..]) { fail BadNesting {} }
+  @start_html(tag, edit page)
   if elements.has_raw_text(tag.name) { scan.raw_text_end(source, end, tag.name) } else { end }
 }
 
 // In SVG and MathML, CDATA lasts until "]]>". In HTML it's a comment, which ends at the first ">".
-fn Drawing.comment_end(self, source: Str, at: Size) -> Size {
+fn Drawing.comment_end(self, source: Str, at: Size, page: Surroundings) -> Size {
   as_comment = scan.comment(source, at).end
   if not source[at..].starts_with("<![CDATA[") { return as_comment }
 
   as_cdata = source[at..].find_bytes("]]>").map(size => at + size + "]]>".size) else source.size
-  if as_cdata != as_comment and @parent() is not none { fail BadNesting {} }
+  may_be_in_html = @parent() is not none or page.may_ignore_tags()
+  if may_be_in_html and as_cdata != as_comment { fail BadNesting {} }
   as_cdata
 }
 
@@ -101,7 +107,7 @@ fn Drawing.start_foreign(edit self, tag: Tag, namespace: Namespace) {
   @open.push(Element { name: tag.name, namespace, holds_html, within })
 }
 
-fn Drawing.start_html(edit self, tag: Tag) {
+fn Drawing.start_html(edit self, tag: Tag, edit page: Surroundings) {
   name = tag.name
   if name == "svg" { return @start_foreign(tag, :svg) }
   if name == "math" { return @start_foreign(tag, :math) }
@@ -109,8 +115,12 @@ fn Drawing.start_html(edit self, tag: Tag) {
   // Drawings often wrap their HTML in a <body>, and a browser ignores both of its tags.
   if name == "body" { return }
 
-  while @parent() is some(parent) and elements.ends_at_start_tag(parent, name) { _ = @open.pop() }
-  if not @has_place_for(name) { fail BadNesting {} }
+  if name != "table" or not page.may_have_quirks {
+    while @parent() is some(parent) and elements.ends_at_start_tag(parent, name) { _ = @open.pop() }
+  }
+
+  if not @has_place_for(name, page) { fail BadNesting {} }
+  page.open(name)
   if html.is_void(name) or name == "image" or elements.is_table_part(name) { return }
 
   within = @innermost().within.entering(name)
@@ -118,9 +128,13 @@ fn Drawing.start_html(edit self, tag: Tag) {
 }
 
 // Whether a browser would put the HTML element here, without closing any other to make room.
-fn Drawing.has_place_for(self, name: Str) -> Bool {
+fn Drawing.has_place_for(self, name: Str, page: Surroundings) -> Bool {
+  if page.level.may_be_in_select and elements.ends_select(name) { return false }
+
+  // A <p> that's the parent of a <table> counts as open, though a browser may have closed it. So
+  // the elements that depend on their parent, such as <option>, have no place in a <p>.
   within = @innermost().within
-  if within.paragraph and elements.ends_paragraph(name) { return false }
+  if within.paragraph and elements.ends_paragraph(name) and @parent() != "p" { return false }
   if elements.is_table_part(name) { return @parent() is some("table" | "template") }
   if elements.is_heading(name) { return not elements.is_heading(@parent() else "") }
   match name {
@@ -129,12 +143,15 @@ fn Drawing.has_place_for(self, name: Str) -> Bool {
     "a" => not within.link
     "button" | "nobr" => not within.button_or_nobr
     "rb" | "rp" | "rt" | "rtc" => @parent() is some("ruby" | "template")
+    "malignmark" | "mglyph" | "optgroup" | "option" => @parent() != "p"
+    "form" => not (page.level.may_be_in_form or page.level.may_be_between_cells)
+    "table" => not page.level.may_be_between_cells
     "frameset" | "head" | "html" | "plaintext" => false
     else => true
   }
 }
 
-fn Drawing.end(edit self, name: Str) {
+fn Drawing.end(edit self, name: Str, edit page: Surroundings) {
   if name == "body" and @innermost().holds_html { return }
 
   // An end tag closes any SVG or MathML elements that were left open inside its own.
@@ -150,6 +167,7 @@ fn Drawing.end(edit self, name: Str) {
     _ = @open.pop()
   }
 
+  page.close(name)
   if elements.is_table_part(name) and @parent() is some("table" | "template") { return }
   if @parent() != name { fail BadNesting {} }
   _ = @open.pop()

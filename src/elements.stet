@@ -53,6 +53,11 @@ pub fn is_table_part(name: Str) -> Bool {
 // Whether the element can't be inside a <p>.
 pub fn ends_paragraph(name: Str) -> Bool { paragraph_enders.has(name) }
 
+// Whether the start tag may close a <select>, in a browser that ignores most others there.
+pub fn ends_select(name: Str) -> Bool {
+  name is "input" | "keygen" | "select" | "table" | "textarea" or is_table_part(name)
+}
+
 // Whether `open` needs no end tag before a start tag for `next`.
 pub fn ends_at_start_tag(open: Str, next: Str) -> Bool {
   match open {

@@ -5,6 +5,7 @@ import html/scan
 import ./drawings
 import ./elements
 import ./left_alone { LeftAlone }
+import ./surroundings { Surroundings }
 
 pub type Kind =
   | text       // text that's shown, with its entities still as they're written
@@ -31,13 +32,18 @@ pub fn of_html(source: Str) -> List<Segment> {
 
   // The tokenizer reads from `base` on, and starts after any byte order mark.
   var tokens = html.tokenizer(source), base = 0
-  var found = List<Segment>(), skipped = LeftAlone(), start = tokens.position
+  var found = List<Segment>(), skipped = LeftAlone(), page = Surroundings(source)
+  var start = tokens.position
   while tokens.next() is some(token) {
     end = base + tokens.position
     if end < start { panic("the tokenizer only moves forward") }
 
     // An element's own tags are outside it.
-    if token is :end(name) { skipped.close(name) }
+    if token is :end(name) {
+      skipped.close(name)
+      page.close(name)
+    }
+
     if not skipped.is_inside() and kind_of(token) is some(kind) {
       // The tokenizer also passes over "</>", without a token.
       while source.bytes[start..end].starts_with("</>") { start += 3 }
@@ -46,14 +52,16 @@ pub fn of_html(source: Str) -> List<Segment> {
 
     start = end
     :start(tag) = token else continue
+    if page.may_misread(tag.name, source[end..]) { break }
     skipped.open(tag)
+    page.open(tag.name)
 
     // The tokenizer would read tags in a <noscript>, as if scripts were off, and can be wrong about
     // a drawing. So a new one starts at the tag that ends them.
     if tag.name == "noscript" {
       base = scan.raw_text_end(source, end, "noscript")
     } else if elements.starts_foreign_content(tag.name) and not tag.is_self_closing {
-      base = drawings.end_of(source, tag, end) else break
+      base = drawings.end_of(source, tag, end, edit page) else break
     } else {
       continue
     }

@@ -41,6 +41,7 @@ fn main() {
     ("tagged accents", "<i>&#x301;</i>"),
     ("drawings", "<svg><g><![CDATA[a]]></svg>ab"),
     ("unclosed drawings", "<svg><desc><p>"),
+    ("open tables and templates", "<table><td><template><select><style>a</style>"),
     ("an unfinished tag", "<a b='c' "),
   ]
 

@@ -21,15 +21,19 @@ test "what's open around a drawing can't put a marker in it, or in a script or a
   opening = each(
     // The inner table closes the outer one, and the drawing with it.
     "<table><svg><desc><table></table></desc><style/></svg>",
-    // A form in a form is ignored, so its end tag closes nothing.
+    "<template><caption><table><td></table></table><svg><desc><table><tr></table></desc><style/></svg></template>",
+    // A form in a form, or between cells, holds nothing for its end tag to close.
+    "<table><svg><desc><form><p></form></desc></svg>",
     "<form><svg><desc><form><p></form></desc></svg>",
     // With no doctype, a table can be inside a paragraph.
     "<svg><desc><p><table></table></desc></svg>",
+    "<math><mi><p><table></table><mglyph><style><![CDATA[</style></mglyph></p></mi></math>",
     // These ignore the start tag of the drawing or the style.
     "<select><svg><script/></svg></select>",
     "<select><svg><![CDATA[><script>]]></svg></select>",
     "<select><style></select><svg></style></select>",
     "<template><col><script></template><svg></script></template>",
+    "<template></col><col><svg><template><![CDATA[><script>]]></svg></template>",
   )
 
   source = "{opening}/usr/local/share/fonts"
@@ -82,11 +86,25 @@ fn nest(edit rng: random.Rng, names: Str, depth: Int) -> Text {
   source
 }
 
+// Writes start and end tags in any order.
+fn soup(edit rng: random.Rng, names: Str) -> Text {
+  List.filled_by(rng.below(8), _ => "{pick(edit rng, "< < </")}{pick(edit rng, names)}>").join("")
+}
+
 fn badly_nested_page(edit rng: random.Rng) -> Text {
   // With only a few kinds of element in a page, they often meet.
   names = List.filled_by(1 + rng.below(4), _ => pick(edit rng, tags)).join(" ")
   doctype = if rng.below(2) == 0 { "<!DOCTYPE html>" } else { "" }
-  "{doctype}{nest(edit rng, names, 2 + rng.below(4))}ab"
+  if rng.below(2) == 0 {
+    return "{doctype}{nest(edit rng, names, 2 + rng.below(4))}ab"
+  }
+
+  // An end tag that's left over in the drawing's HTML could close the SVG element of that name.
+  before = soup(edit rng, names)
+  opening = "<svg><{pick(edit rng, "g {names}")}><desc>"
+  inside = if rng.below(2) == 0 { soup(edit rng, names) } else { nest(edit rng, names, 3) }
+  after = "</desc>{pick(edit rng, probes)}</svg></template></select>"
+  "{doctype}{before}{opening}{inside}{after}ab"
 }
 
 // A fragment with no doctype could be put in a page that has quirks, or in one that doesn't.

@@ -72,6 +72,7 @@ fn written(edit rng: random.Rng, rule: Str, depth: Int) -> Text {
 const pages = """
   @ <p><b>@</b> <ul><li>@</ul> <table><tr><td>@</table> <table><td></table>@ <form></form>@
   <template><tr><td>@</template> <template><col></template>@ <select><option></select>@
+  <table><caption><p>@</table>
   """
 
 fn offsets_after(source: Str) -> List<Int> {
