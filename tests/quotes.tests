@@ -1,7 +1,10 @@
-// Marks tokens with quotes in them. Each is given with a "·" at every expected break.
+// Marks tokens with quotes in them.
 
-import breakpoints { mark, mark_html }
+import breakpoints { break_offsets, mark, mark_html }
+import random
+import ./helpers { Limit, pick }
 
+// The text is given with a "·" at every expected break.
 fn check(written: Str, limit: Int) {
   expected = written.replace("␣", "\u{a0}").replace("·", "<wbr>")
   text = expected.replace("<wbr>", "")
@@ -57,4 +60,56 @@ test "so do the quotes of other languages, and Spanish opening marks" {
 
   check(expected, limit)
   check_html("<b>&bdquo;Speichern&ldquo;</b>·-Schaltfläche", 16)
+}
+
+const styles = "\"\" '' `` “” ‘’ «» ‹› „“ „” ‚‘ »« ›‹ ”” ’’ »»"
+
+const quotations =
+  "a Name 42 .json ../images/ ./a . , : / - ( ) (a) =1 --all #id *.py Wait! a. ¿Qué?"
+
+// Writes a token with a "⟦" and a "⟧" for each pair of quotes.
+fn token_with_quotes(edit rng: random.Rng) -> Text {
+  (opening, closing) = pick(edit rng, "| f(|) map[|] x=| Menü/| a-| \{k:|}").cut('|')
+  var token = copy opening
+  for index in 0..=rng.below(3) {
+    if index > 0 { token.add(pick(edit rng, ", : + / - ).f( ,x=")) }
+    token.add("⟦{pick(edit rng, quotations)}⟧")
+  }
+
+  token + (closing else "") + pick(edit rng, ".join(a) -Taste /b ,c ;")
+}
+
+fn in_style(token: Str, style: Str) -> Text {
+  marks = style.char_list()
+  token.replace("⟦", "{marks[0]}").replace("⟧", "{marks[1]}")
+}
+
+// Returns how many characters come before each break.
+fn breaks(text: Str, limit: Int) -> List<Int> {
+  break_offsets(text, limit, "|").map(at => Int(text[..at].char_count()))
+}
+
+// This is long enough for any of the quotations, with its quotes and the punctuation around them.
+type RoomyLimit = Int where 16 <= it <= 24
+
+test "no line ends with an opening quote or starts with a closing one" (
+  seed: u64,
+  limit: RoomyLimit,
+) {
+  var rng = random.new(seed)
+  token = token_with_quotes(edit rng)
+  chars = token.char_list()
+  for style in styles.words() {
+    text = in_style(token, style)
+    stranding = breaks(text, limit).filter(at => chars[at - 1] is '⟦' | '¿' or chars[at] == '⟧')
+    expect stranding.map(at => (text, at)) == []
+  }
+}
+
+test "every style of quotes breaks as English ones do" (seed: u64, limit: Limit) {
+  var rng = random.new(seed)
+  token = token_with_quotes(edit rng)
+  english = breaks(in_style(token, "“”"), limit)
+  texts = styles.words().map(style => in_style(token, style))
+  expect texts.filter(text => breaks(text, limit) != english) == []
 }
