@@ -35,7 +35,9 @@
 - A visible character is a Unicode grapheme. But three more places are a last resort, so that conjuncts stay whole: just after a zero-width joiner, just after the virama of Kannada or Gurmukhi (U+0CCD, U+0A4D), and just before a combining mark. That holds for entities too, and even beside punctuation or a no-break space.
 - An escape is scored as what it stands for, so `%2F` and `&#x2F;` are slashes, and `%0A` is a space. But a percent escape beyond ASCII is scored as a letter, even in `%C2%A0`. And a name with no semicolon, even `&nbsp`, is scored as it's written, since it's more often the start of a parameter.
 - A soft hyphen is scored as a hyphen, also when it's written as an entity, and also in guessing the kind of token.
-- Punctuation at either end of a token stays with it, and so does a bracket or a quote with what it holds, even if a word has to be split for that. The `..` of a path counts as a name. A straight quote or a backtick opens or closes according to its neighbors, and a single one between letters is an apostrophe.
+- Punctuation at either end of a token stays with it, and so does a bracket or a quote with what it holds, even if a word has to be split for that. The `..` of a path counts as a name. `¿` and `¡` count as opening brackets.
+- README.md gives the rule for which way a quote faces. The ending of a word or sentence is a letter, a digit, a closing bracket, or one of `.!?…。！？`, looking past any other quotes. The `>` of `=>` isn't one. Two quotes aren't a pair if the second has a word just after it and neither has one on the inside, as in `York:","next`, unless the first is one of `“‘«‹„‚`.
+- Quotes are only paired within one word of those that no-break spaces join. A curly quote with no partner keeps its usual direction beside a script that has no case, such as Chinese, or when it stands alone between such spaces.
 - Among equally cheap sets of breaks, the one whose last break is latest wins, and so on backward.
 
 ## Other rules for names

@@ -39,6 +39,10 @@ Each place in a long run has a cost that depends on the kind of token, and the s
 | Identifier | Before `.`, after `::`, `_` or `-`, and then between words | 12 | `Abstract·Singleton·ProxyFactory·Bean` |
 | Anything else | After punctuation, such as `,` or `-` | 12 | `red,green,·blue` |
 
+**A quote stays with what it holds,** as in `endswith·(".json")` and `„Speichern“·-Schaltfläche`, and so do brackets, `¿` and `¡`. Within a run, quotes pair up from left to right: the first opens and the second closes. The pairs are `"…"`, `'…'`, two backticks, `“…”`, `«…»`, `„…“`, `„…”`, `»…«`, `»…»` and `”…”`, and the same with single quotes. But straight after a word, a sentence or a closing bracket, only `“‘«‹„‚` can start a pair, and `'`, `’` or a backtick between letters is an apostrophe. A quote with no partner faces the word that it touches, or else goes by its shape and the punctuation beside it.
+
+That's a guess. It can be wrong for a straight quote after a letter or a `?`, as in `f"·.json"`. It can also be wrong if a quotation has a space in it, since a run then starts or ends inside it, as in `"my dir/","·.txt"`.
+
 A soft hyphen is scored as a hyphen, so `Donau&shy;dampf&shy;schiff` at 22 breaks after the second one.
 
 No-break spaces (U+00A0, U+2007 and U+202F, or their entities) don't end a run. But if the run is too long, the best place is just after the spaces between two words, and the next best is just before them. With `␣` for such a space, at 20 you get `Thank␣you␣for␣your␣·message.␣We␣will␣·write`. A word that fits gets no marker, and a longer one is split as its own kind of token. Punctuation that stands alone is part of its word, as in `«␣oui␣»` and `merci␣!`.
@@ -148,7 +152,7 @@ Besides the size and length of units:
 - Which text counts as a marker that's already there, even if it has a space in it, and that marking twice adds nothing.
 - Which units are no-break spaces, and which punctuation belongs to which word. It's proved that all the other units are in words, and that a word only ends at such a space or at the end of its run. But the proofs wouldn't notice if two words were taken for one.
 - Which names stay whole when overlapping ones don't all fit, that one that can't be whole is ignored, and that order and repeats in the list make no difference.
-- Recognizing the kind of token, and scoring the places. Each cost has a test, and so does the rule that an encoded character, a conjunct or a no-break space inside a word is only broken at as a last resort. Generated tokens check that a path whose names fit is only broken after its slashes, that the style of its quotes makes no difference, that soft hyphens act as hyphens, and that words that fit with their no-break spaces are only broken after those.
+- Recognizing the kind of token, and scoring the places. Each cost has a test, and so does the rule that an encoded character, a conjunct or a no-break space inside a word is only broken at as a last resort. Generated tokens check that a path whose names fit is only broken after its slashes, that a quote stays with what it holds in each of fifteen styles, that soft hyphens act as hyphens, and that words that fit with their no-break spaces are only broken after those.
 - Dividing HTML into tags and text, which elements end a run or are left alone, and what text is shown.
 - That text that only looks like an entity on screen is scored and broken as ordinary text.
 - Which markers are accepted in HTML, and which failure comes first. That a marker stands at the right place in the HTML for its break, and never inside an entity there.

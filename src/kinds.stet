@@ -6,7 +6,7 @@ import ./units { Unit }
 pub type Kind = web_address | email_address | path | identifier | other
 
 // The quotes, brackets and punctuation that a sentence puts around a token.
-const surroundings = "\"'`()[]\{}<>,.;:!?*“”‘’«»"
+const surroundings = "\"'`()[]\{}<>,.;:!?*¿¡“”„‘’‚«»‹›"
 
 pub fn of_run(run: [Unit]) -> Kind {
   var start = 0, end = run.size

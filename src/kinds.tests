@@ -6,6 +6,8 @@ test kind {
   "https://example.com"                => :web_address
   "https://ann@example.com"            => :web_address
   "(WWW.example.com),"                 => :web_address
+  "„www.example.com“"                  => :web_address
+  "¿›ann@example.com‹?"                => :email_address
   "example.com:8080/docs"              => :web_address
   "example.com/@ann.lee"               => :web_address
   "https:&#x2F;&#x2F;example.com"      => :web_address

@@ -1,5 +1,7 @@
 // Scores the places where a run could break.
 
+part quotes
+
 import unicode
 import ./kinds { Kind }
 import ./units { Unit }
@@ -52,9 +54,10 @@ pub fn costs(run: [Unit], kind: Kind) -> List<u16> {
   // A break outside these would leave only punctuation on one side of it.
   (first, last) = outermost_names(run) else (0, run.size)
 
+  quotes = classes_of_quotes(run)
   var scored: List<u16> = [0]
   for at in 1..run.size {
-    place = place_before(run, at)
+    place = place_before(run, at, quotes)
     strands_marks = (at <= first or at > last) and place is not :last_resort
     scored.push((if strands_marks { Place.stranding_mark } else { place }).cost(kind))
   }
@@ -121,25 +124,12 @@ inline fn class_in_run(run: [Unit], at: Int, char: Char) -> Class {
   if char is '\'' | '’' | '"' | '`' { class_of_quote(run, at, char) } else { class_of(char) }
 }
 
-fn class_of_quote(run: [Unit], at: Int, char: Char) -> Class {
-  before = run.get(at - 1).map(unit => class_of(unit.last)) else :separator
-  after = run.get(at + 1).map(unit => class_of(unit.first)) else :separator
-
-  // An apostrophe is part of its word.
-  if before.is_content() and after.is_content() and char != '"' { return :caseless }
-
-  can_open = not before.is_content() and after is not :closing | :separator | :dot
-  can_close = not after.is_content() and before is not :opening | :separator
-  if can_open == can_close { return class_of(char) }
-  if can_open { :opening } else { :closing }
-}
-
-fn place_before(run: [Unit], at: Int) -> Place {
+fn place_before(run: [Unit], at: Int, quotes: [Class?]) -> Place {
   require 0 < at < run.size
 
   if parts_letter(run[at - 1], run[at]) { return :last_resort }
-  left = class_in_run(run, at - 1, run[at - 1].last)
-  right = class_in_run(run, at, run[at].first)
+  left = quotes[at - 1] else class_in_run(run, at - 1, run[at - 1].last)
+  right = quotes[at] else class_in_run(run, at, run[at].first)
 
   // This keeps "//", "::", "__" and "://" together.
   is_doubled = not left.is_content() and left is not :glue and run[at - 1].last == run[at].first
@@ -237,7 +227,7 @@ inline fn class_of(char: Char) -> Class {
     '?' | '&' | '#' => :query
     '@' => :at
     '.' => :dot
-    '<' => :opening
+    '<' | '¿' | '¡' => :opening
     '>' => :closing
     '`' => :separator
     '\u{2011}' | '\u{2060}' | '\u{feff}' => :glue

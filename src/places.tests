@@ -7,7 +7,7 @@ fn parse(marked: Str) -> (List<Unit>, Int) {
 
 fn place(marked: Str) -> Place {
   (run, at) = parse(marked)
-  place_before(run, at)
+  place_before(run, at, classes_of_quotes(run))
 }
 
 test place {

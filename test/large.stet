@@ -24,6 +24,10 @@ fn main() {
     ("one path", "usr/"),
     ("ampersands", "&a"),
     ("brackets", "("),
+    ("quotations", `f(".a",„b“)`),
+    ("unpaired quotes", "(“‘«‹„‚"),
+    ("nested quotes", "\"'`"),
+    ("joined quotes", "\"\u{a0}"),
     ("flags", "🇫"),
     ("accents", "\u{301}"),
     ("encoded accents", "&#x301;"),

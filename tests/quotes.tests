@@ -62,6 +62,36 @@ test "so do the quotes of other languages, and Spanish opening marks" {
   check_html("<b>&bdquo;Speichern&ldquo;</b>·-Schaltfläche", 16)
 }
 
+test "a quotation with a space in it keeps its quotes too" {
+  (expected, limit) = each(
+    (`querySelector·(".menu .item")`, 16),
+    (`ValueError·("'name' unset")`, 12),
+    ("„Datei speichern“·-Schaltfläche", 14),
+    ("„Nur weiter!“·-Taste", 8),
+    ("Menü/·»Meine Daten«", 8),
+    ("„Nur ‚weiter‘“·-Taste", 9),
+    (`{"city":·"New York:",·"next":1}`, 9),
+    (`"a b.").join·(".x")`, 11),
+    ("“Hello 你好，”·然后离开了", 6),
+    ("“Just wait!”·she-said", 8),
+    ("请你输入·“-r -f”", 5),
+  )
+
+  check(expected, limit)
+}
+
+test "quotes pair up inside others, and after an arrow" {
+  (expected, limit) = each(
+    (`swap('"',·".a")`, 10),
+    ("Menü/·»›.json‹«", 9),
+    ("['ext'=>·'.json']", 10),
+    (`"Wait!"·she-said`, 8),
+    (`12"·x18"`, 5),
+  )
+
+  check(expected, limit)
+}
+
 const styles = "\"\" '' `` “” ‘’ «» ‹› „“ „” ‚‘ »« ›‹ ”” ’’ »»"
 
 const quotations =
