@@ -11,6 +11,8 @@ import ./surroundings { Surroundings }
 // Returns the offset of the tag that ends a drawing, whose start tag is `root` and ends at `from`.
 // Returns none if the drawing never ends, or is nested too badly to be sure.
 pub fn end_of(source: Str, root: Tag, from: Size, edit page: Surroundings) -> Size? {
+  claim if result is some(end) { end >= from }
+
   var drawing = Drawing {}, at = from
   drawing.start_html(root, edit page) catch _ { return none }
   while at < source.size {
@@ -41,6 +43,8 @@ fn Drawing.parent(self) -> Str? {
 
 // Reads one token, or an element's raw text with its start tag, and returns the offset after it.
 fn Drawing.read(edit self, source: Str, at: Size, edit page: Surroundings) -> Size {
+  claim if succeeds { result >= at }
+
   match scan.markup_at(source, at) {
     :text => return scan.text_end(source, at)
     :empty_end_tag => return at + "</>".size
@@ -76,6 +80,8 @@ fn Drawing.read(edit self, source: Str, at: Size, edit page: Surroundings) -> Si
 
 // In SVG and MathML, CDATA lasts until "]]>". In HTML it's a comment, which ends at the first ">".
 fn Drawing.comment_end(self, source: Str, at: Size, page: Surroundings) -> Size {
+  claim if succeeds { result >= at }
+
   as_comment = scan.comment(source, at).end
   if not source[at..].starts_with("<![CDATA[") { return as_comment }
 
