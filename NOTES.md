@@ -7,7 +7,7 @@
 1. No unbroken run is longer than my limit, unless it's a single indivisible unit.
 2. A marker never lands inside a visible character, a percent escape or an HTML entity.
 3. A word that fits my limit has no marker inside it, whatever kind of space is beside it.
-4. Taking out the inserted markers gives me back my text exactly.
+4. Taking out the inserted markers gives me back my text exactly, provided it's valid Unicode.
 5. Of all the sets of breaks that keep those rules and rule 8, I get the cheapest.
 6. In HTML, those rules are about the text that's shown, outside the parts that are left alone, however it's spelled or tagged. Rule 4 is about my HTML, byte for byte.
 7. A browser finds the same tags, attributes, comments and text in the marked page as in mine, apart from the markers.

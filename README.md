@@ -26,6 +26,8 @@ fn main() {
 
 The list of [`names`](#keeping-names-whole) is optional. All four fail with `:limit_below_one` or `:empty_marker`. For the first two, the limit counts visible characters as they're written, so `é` is 1, `%20` is 3 and `&amp;` is 5. Only a single visible character, percent escape or HTML entity can exceed it, or several that overlap, as in `%41` with an accent on it. [NOTES.md](NOTES.md) has the cases where that can be long.
 
+**The text has to be valid Unicode.** In some languages a string can hold half of a surrogate pair, as when `Hi 😀` is cut short. Such a half may be replaced with U+FFFD, as it is from JavaScript, or refused, as it is from Python.
+
 To get the text back, delete the marker at each offset, from first to last. A plain `marked.replace(marker, "")` does the same if the text had no marker of its own, and the marker can't overlap itself, as `aba` can.
 
 ## Where it breaks
