@@ -1,7 +1,6 @@
 # Notes
 ## Open questions about the spec
-- What should happen to a name that can't be whole? The ticket doesn't say, so rules 1 and 3 come first. A name that's longer than the limit is split as if it weren't listed, and of overlapping names that don't fit together, the earlier one stays whole. "Other rules for names" has the details.
-- Does anyone call the package from C, Rust or Go? The list of names is a parameter with a default, and those languages have no defaults. So such a caller has to add an empty list when it next rebuilds the package.
+None.
 
 ## Rules that must always hold
 1. No unbroken run is longer than my limit, unless it's a single indivisible unit.
@@ -41,6 +40,8 @@
 - Among equally cheap sets of breaks, the one whose last break is latest wins, and so on backward.
 
 ## Other rules for names
+- The limit and a word that fits come before a name. One that's longer than the limit is split as if it weren't listed, and of overlapping names that don't fit together, the earlier one stays whole.
+- A caller whose language has no optional parameters, such as C, Rust or Go, passes an empty list for no names.
 - A name is compared byte for byte, so `é` doesn't match `e` with an accent after it. It's found even if it starts or ends inside a unit, as `Cafe` does before an accent, or `20th` in `%20th`.
 - A name isn't found across a marker that's already in the text, since that ends a run. It is found across a no-break space, if the name has the same one.
 - A name stays whole even if that takes more markers, or a last resort beside it.
