@@ -13,7 +13,7 @@ None.
 8. No marker lands inside one of my names, unless rule 1 or rule 3 leaves no other way.
 9. A run that holds none of my names is marked as if there were no list.
 10. No marker lands in what a browser takes for a script, a style or a drawing, however badly my page is nested. That comes before rule 1.
-11. In valid HTML, the text after a drawing is marked as it would be after an empty one.
+11. In valid HTML, the text after a drawing is marked as it would be after an empty one, unless rule 10 forbids it.
 
 ## Other rules
 - `mark` and `break_offsets` count visible characters (Unicode graphemes) as they're written. So a wide Chinese character is 1, `%20` is 3 and `&amp;` is 5. A word can be marked that would have fitted once its entities were decoded: at 12, `&quot;Hello&quot;` is broken inside "Hello".

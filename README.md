@@ -159,6 +159,8 @@ Besides the size and length of units:
 - That text that only looks like an entity on screen is scored and broken as ordinary text.
 - Which markers are accepted in HTML, and which failure comes first. That a marker stands at the right place in the HTML for its break, and never inside an entity there.
 - That a browser finds the same tags, attributes, comments and text once a page is marked. The tests ask the tokenizer that the package uses, and no real browser.
+- That no marker lands in a script, a style or a drawing, however badly the page is nested. Generated pages are read by [a model of the HTML standard's parser](tests/browser.tests), with scripts on.
+- That the text after a valid drawing is marked as it is after an empty one.
 - That a call returns, in linear time and without a panic. Some indexes, sums and character boundaries are checked at run time.
 
 The tests in [tests/](tests) check generated texts with eleven markers against separately written rules. They also compare the breaks with a slow, plain choice of the cheapest, which shares the package's costs but finds the names by itself. For HTML, they write a known text with random spellings and tags and expect the breaks that the slow choice gives it, and they mark generated tag soup.
