@@ -99,6 +99,10 @@ test "only a single unit can be longer than the limit" {
   expect mark("&madeupname;", 6, "|") == "&madeu|pname;"
 }
 
+test "a letter is scored as itself, and not as an accent that's written after it" {
+  expect remarked("cafe&#x301;|Name", 14) == "cafe&#x301;|Name"
+}
+
 test "a percent-encoded character stays whole if it fits" {
   expect mark("%E6%97%A5%E6%9C%AC", 15, "|") == "%E6%97%A5|%E6%9C%AC"
   expect mark("%E6%97%A5", 6, "|") == "%E6%97|%A5"

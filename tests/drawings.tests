@@ -54,6 +54,24 @@ test "the text after a drawing that leaves out end tags is marked" {
     == "{drawing}<p>/usr/local/<wbr>share/fonts</p>"
 }
 
+test "marking stops only where a browser might read a drawing or a select differently" {
+  expected = each(
+    "<p>/usr/local/·share/fonts</p><svg></g></svg><p>/usr/local/share/fonts</p>",
+    "<!DOCTYPE html><svg><desc><p><table></table></desc></svg>/usr/local/·share/fonts",
+    "<a><svg><desc><a>x</a></desc></svg></a>/usr/local/·share/fonts",
+    "<svg><desc><a><a>x</a></a></desc></svg>/usr/local/share/fonts",
+    "<select><script>a<b</script></select>/usr/local/·share/fonts",
+    "<select><style>a<b</style></select>/usr/local/share/fonts",
+  )
+
+  expect mark_html(expected.replace("·", ""), 12, "<wbr>") == expected.replace("·", "<wbr>")
+}
+
+test "after a tag that breaks out of a drawing, the text is left alone until its end tag" {
+  expect mark_html("<svg><p>/usr/local/share/fonts</svg>/usr/local/share/fonts", 12, "<wbr>")
+    == "<svg><p>/usr/local/share/fonts</svg>/usr/local/<wbr>share/fonts"
+}
+
 // Each of these has a rule of its own in a browser, or stands for others that share one.
 const tags = [
   "svg math g foreignObject desc title mi mglyph annotation-xml annotation-xml/encoding=text/html",

@@ -74,6 +74,8 @@ test "an entity that shows two letters counts as two, and isn't split" {
   check(expected, limit)
 }
 
+test "an entity that shows two letters is scored by the last of them" { check("&fjlig;·ab", 3) }
+
 test "bad HTML is marked as a browser reads it" {
   check(`x<3/usr/local/·share <a href="/usr/local/share`, 14)
   check("a·<·<b>&·#·<·3·<·/", 1, each("<wbr>", "&#173;"))

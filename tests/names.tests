@@ -60,6 +60,13 @@ test "a name can start or end inside a unit" {
   check("SyncWithGit·Cafe\u{301}Repo", 12, ["GitCafé"])
 }
 
+test "a name stays whole inside quotes" {
+  check(`open("SyncWithGit·HubRepo")`, 17, [])
+  check_html(`open("SyncWithGit·HubRepo")`, 17, [])
+  check(`open("SyncWith·GitHubRepo")`, 17, ["GitHub"])
+  check_html(`open("SyncWith·GitHubRepo")`, 17, ["GitHub"])
+}
+
 test "the HTML calls look in the text that's shown" {
   check_html("SyncWith·<b>Git</b>&#72;ubRepo", 12, ["GitHub"])
   expect html_break_offsets("SyncWith<b>Git</b>&#72;ubRepo", 12, "<wbr>", ["GitHub"]) == [8]

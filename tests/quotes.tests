@@ -92,6 +92,25 @@ test "quotes pair up inside others, and after an arrow" {
   check(expected, limit)
 }
 
+test "a mark with no partner stays with the word before it" {
+  (expected, limit) = each(
+    ("Home»·Products»·Shoes»·Running", 12),
+    ("James'/·Chris'/·Alex'", 8),
+    (`5'11"/·180cm/·72kg`, 8),
+    ("¡¿Qué?!·¡Nada!", 8),
+  )
+
+  check(expected, limit)
+}
+
+test "a curly quote that stands alone keeps its usual direction" {
+  check(each("ja␣·“␣nein", "ja␣»␣·nein"), 6)
+}
+
+test "an elision and a spaced quote after an apostrophe are guessed wrong" {
+  check(each("’90s/’·80s", "l’«␣·Europe␣»"), 8)
+}
+
 const styles = "\"\" '' `` “” ‘’ «» ‹› „“ „” ‚‘ »« ›‹ ”” ’’ »»"
 
 const quotations =
