@@ -1,3 +1,5 @@
+import ./quotes
+
 // Writes the run's words, with a plain space between them.
 fn words_of(written: Str) -> Text {
   text = written.replace("␣", "\u{a0}")
@@ -25,4 +27,9 @@ test words_of {
   "cd␣../␣10␣€␣👩"       => "cd ../ 10 € 👩"
   "a␣\u{2060}␣&#32;␣b"   => "a \u{2060} &#32; b"
   "a␣\u{301}b\u{6dd}␣c"  => "a b c"
+}
+
+test "a quote can trail its word by its neighbors, and yet open a pair once it's in that word" {
+  expect words_of("a␣'␣.'") == "a␣'␣.'"
+  expect quotes.facings_by_pairing(units.split("a\u{a0}'\u{a0}.'"))[2] == :opening
 }

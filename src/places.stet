@@ -1,11 +1,10 @@
 // Scores the places where a run could break.
 
-part quotes
-
 import unicode
+import ./classes { Class, class_at, class_in_run, class_of, is_content_at }
 import ./kinds { Kind }
+import ./quotes
 import ./units { Unit }
-import ./words
 
 // What a break costs, by its place and the kind of token. A break inside a word costs more than
 // any two of the rows above it, so a word that fits stays whole unless that strands punctuation.
@@ -54,10 +53,10 @@ pub fn costs(run: [Unit], kind: Kind) -> List<u16> {
   // A break outside these would leave only punctuation on one side of it.
   (first, last) = outermost_names(run) else (0, run.size)
 
-  quotes = classes_of_quotes(run)
+  facings = quotes.facings_by_pairing(run)
   var scored: List<u16> = [0]
   for at in 1..run.size {
-    place = place_before(run, at, quotes)
+    place = place_before(run, at, facings)
     strands_marks = (at <= first or at > last) and place is not :last_resort
     scored.push((if strands_marks { Place.stranding_mark } else { place }).cost(kind))
   }
@@ -91,7 +90,9 @@ pub fn role_of(run: [Unit], start: Size, end: Size) -> Role {
 
     // A word joiner or an escaped space isn't in a name, but isn't punctuation either.
     if role is not :trailing and unicode.is_punctuation_or_symbol(run[at].first) {
-      role = if class_at(run, at) is some(:opening) { :opening } else { :trailing }
+      // Quotes are paired within a word, and the words aren't known yet.
+      class = quotes.facing_by_neighbors(run, at) else class_of(run[at].last)
+      role = if class is :opening { :opening } else { :trailing }
     }
   }
 
@@ -112,24 +113,17 @@ fn is_in_name(run: [Unit], at: Int) -> Bool {
 
 // Whether a path's ".." starts at `at`. It's beside a slash, and isn't part of an ellipsis.
 fn is_parent_folder(run: [Unit], at: Int) -> Bool {
-  if class_at(run, at) is not some(:dot) or class_at(run, at + 1) is not some(:dot) { return false }
+  if run.get(at)?.last != '.' or run.get(at + 1)?.last != '.' { return false }
   sides = [class_at(run, at - 1), class_at(run, at + 2)]
   sides.any(side => side is some(:slash)) and not sides.any(side => side is some(:dot))
 }
 
-fn class_at(run: [Unit], at: Int) -> Class? { class_in_run(run, at, (try run.get(at)).last) }
-
-// Returns the class of `char`, which the unit at `at` reads as. A quote's depends on its neighbors.
-inline fn class_in_run(run: [Unit], at: Int, char: Char) -> Class {
-  if char is '\'' | '’' | '"' | '`' { class_of_quote(run, at, char) } else { class_of(char) }
-}
-
-fn place_before(run: [Unit], at: Int, quotes: [Class?]) -> Place {
+fn place_before(run: [Unit], at: Int, facings: [Class?]) -> Place {
   require 0 < at < run.size
 
   if parts_letter(run[at - 1], run[at]) { return :last_resort }
-  left = quotes[at - 1] else class_in_run(run, at - 1, run[at - 1].last)
-  right = quotes[at] else class_in_run(run, at, run[at].first)
+  left = facings[at - 1] else class_in_run(run, at - 1, run[at - 1].last)
+  right = facings[at] else class_in_run(run, at, run[at].first)
 
   // This keeps "//", "::", "__" and "://" together.
   is_doubled = not left.is_content() and left is not :glue and run[at - 1].last == run[at].first
@@ -171,10 +165,6 @@ fn is_lower_at(run: [Unit], at: Int) -> Bool {
   run.get(at) is some(unit) and class_of(unit.first) is :lower
 }
 
-fn is_content_at(run: [Unit], at: Int) -> Bool {
-  class_at(run, at) is some(class) and class.is_content()
-}
-
 // The first row that matches wins.
 table place_between(left: Class, right: Class) -> Place {
   :glue                  | _                      => :last_resort
@@ -197,54 +187,4 @@ table place_between(left: Class, right: Class) -> Place {
   :digit                 | _                      => :beside_number
   _                      | :digit                 => :beside_number
   _                      | _                      => :inside_word
-}
-
-// `caseless` has the other letters, and symbols such as emoji. `glue` asks not to be broken at.
-type Class =
-  | lower
-  | upper
-  | caseless
-  | digit
-  | slash
-  | query
-  | at
-  | dot
-  | underscore
-  | hyphen
-  | separator
-  | opening
-  | closing
-  | glue
-
-fn Class.is_content(self) -> Bool { self is :lower | :upper | :caseless | :digit }
-
-inline fn class_of(char: Char) -> Class {
-  match char {
-    'a'..='z' => :lower
-    'A'..='Z' => :upper
-    '0'..='9' => :digit
-    '/' | '\\' => :slash
-    '?' | '&' | '#' => :query
-    '@' => :at
-    '.' => :dot
-    '<' | '¿' | '¡' => :opening
-    '>' => :closing
-    '`' => :separator
-    '\u{2011}' | '\u{2060}' | '\u{feff}' => :glue
-    _ if words.is_no_break_space(char) => :glue
-    _ if words.is_breaking_space(char) => :separator  // A run only has one if it's escaped.
-    else => class_of_category(unicode.category(char))
-  }
-}
-
-table class_of_category(category: unicode.Category) -> Class {
-  :lowercase_letter                         => :lower
-  :uppercase_letter or :titlecase_letter    => :upper
-  :decimal_number                           => :digit
-  :connector_punctuation                    => :underscore
-  :dash_punctuation                         => :hyphen
-  :open_punctuation or :initial_punctuation => :opening
-  :close_punctuation or :final_punctuation  => :closing
-  :other_punctuation or :math_symbol        => :separator
-  else                                      => :caseless
 }

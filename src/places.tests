@@ -7,7 +7,7 @@ fn parse(marked: Str) -> (List<Unit>, Int) {
 
 fn place(marked: Str) -> Place {
   (run, at) = parse(marked)
-  place_before(run, at, classes_of_quotes(run))
+  place_before(run, at, quotes.facings_by_pairing(run))
 }
 
 test place {
@@ -87,37 +87,6 @@ test place_beside_spaces {
   "a␣|\u{2011}b" => :last_resort
   "ಬಸ್|␣b"        => :last_resort
   "a␣|\u{102c}"  => :last_resort
-}
-
-// The characters that the places above don't try.
-test class_of {
-  'z'        => :lower
-  'é'        => :lower
-  'Z'        => :upper
-  'É'        => :upper
-  'ǅ'        => :upper
-  '9'        => :digit
-  '٣'        => :digit
-  '日'       => :caseless
-  '👩'       => :caseless
-  '\''       => :separator
-  '`'        => :separator
-  '’'        => :closing
-  '#'        => :query
-  '‿'        => :underscore
-  '–'        => :hyphen
-  '['        => :opening
-  '“'        => :opening
-  ']'        => :closing
-  '”'        => :closing
-  ','        => :separator
-  '='        => :separator
-  '\u{a0}'   => :glue
-  '\u{2007}' => :glue
-  '\u{2011}' => :glue
-  '\u{202f}' => :glue
-  '\u{2060}' => :glue
-  '\u{feff}' => :glue
 }
 
 test "punctuation at either end stays with the token" {

@@ -1,6 +1,17 @@
 // Guesses whether each quote opens or closes. README.md gives the rule, and where it can be wrong.
+//
+// There are two guesses, for two steps:
+// - `facings_by_pairing` is for scoring the places in a word.
+// - `facing_by_neighbors` is for finding the words that no-break spaces join. That step can't use
+//   the pairs, since quotes are only paired within one of the words that it finds.
+//
+// So they can disagree. In `a␣'␣.'`, where "␣" is a no-break space, the first quote trails "a"
+// while the words are found, and yet may be scored as opening a pair once it's in a word.
+//
+// A facing is `:opening` or `:closing`, or none where the unit keeps its usual class.
 
-part of places
+import ./classes { Class, class_at, class_of, is_content_at }
+import ./units { Unit }
 
 // The quotes that can close this one, in any language. It's empty for any other character.
 table partners_of(opening: Char) -> Str {
@@ -20,9 +31,9 @@ table partners_of(opening: Char) -> Str {
   else => ""
 }
 
-// Returns a class for each unit that's a quote and not an apostrophe, and none for the others.
-fn classes_of_quotes(run: [Unit]) -> List<Class?> {
-  var classes: List<Class?> = List.filled(run.size, none)
+// Returns the facing of each unit. A quote with no partner goes by what's beside it.
+pub fn facings_by_pairing(run: [Unit]) -> List<Class?> {
+  var facings: List<Class?> = List.filled(run.size, none)
 
   // The quotes that may have opened a pair. No two are alike, so there are only ever a few.
   var waiting = List<Int>()
@@ -37,20 +48,20 @@ fn classes_of_quotes(run: [Unit]) -> List<Class?> {
     }
 
     if waiting.find_last_where(earlier => are_pair(run, earlier, at)) is some(index) {
-      classes[waiting[index]] = :opening
-      classes[at] = :closing
+      facings[waiting[index]] = :opening
+      facings[at] = :closing
       waiting.truncate(index)
       continue
     }
 
-    classes[at] = class_alone(run, at, before)
+    facings[at] = reversed_facing(run, at, before) else facing_by_neighbors(run, at)
     if class_of(quote) is :opening or not is_ending(run, before) {
       waiting.retain(earlier => run[earlier].first != quote)
       waiting.push(at)
     }
   }
 
-  classes
+  facings
 }
 
 fn are_pair(run: [Unit], first: Int, second: Int) -> Bool {
@@ -72,30 +83,30 @@ fn is_ending(run: [Unit], at: Int) -> Bool {
   }
 }
 
-// Returns the class of a quote with no partner in its run, such as the end of a German quotation
-// that has a space in it. Scripts with no case often have no spaces, so there a curly quote's
-// neighbors say nothing.
-fn class_alone(run: [Unit], at: Int, before: Int) -> Class {
+// Returns the facing of a curly quote that goes against its usual direction to face a word, such as
+// the end of a German quotation that has a space in it. Scripts with no case often have no spaces,
+// so touching one of their letters says nothing.
+fn reversed_facing(run: [Unit], at: Int, before: Int) -> Class? {
   is_after_ending = is_ending(run, before) and class_at(run, before) is not some(:caseless)
   is_before_word = class_at(run, at + 1) is some(:lower | :upper | :digit)
   match run[at].first {
     '“' | '‘' | '«' | '‹' if is_after_ending and not is_content_at(run, at + 1) => :closing
     '”' | '»' | '›' if is_before_word and not is_ending(run, before) => :opening
-    else => class_in_run(run, at, run[at].first)
+    else => none
   }
 }
 
-// Goes by the two neighbors of a quote that can be straight, or an apostrophe.
-fn class_of_quote(run: [Unit], at: Int, char: Char) -> Class {
+// Returns the facing of a straight quote or a "’" that isn't an apostrophe, if the units on its two
+// sides show one.
+pub fn facing_by_neighbors(run: [Unit], at: Int) -> Class? {
+  if run[at].first is not '\'' | '’' | '"' | '`' { return none }
+
   before = run.get(at - 1).map(unit => class_of(unit.last)) else :separator
   after = run.get(at + 1).map(unit => class_of(unit.first)) else :separator
-
-  // An apostrophe is part of its word.
-  if before.is_content() and after.is_content() and char != '"' { return :caseless }
   if before is :opening and after is not :closing { return :opening }
 
   can_open = not before.is_content() and after is not :closing | :separator | :dot
   can_close = not after.is_content() and before is not :opening | :separator
-  if can_open == can_close { return class_of(char) }
+  if can_open == can_close { return none }
   if can_open { :opening } else { :closing }
 }
