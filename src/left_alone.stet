@@ -1,4 +1,8 @@
 // Follows the tags of a page, to tell when it's inside an element whose contents are left alone.
+//
+// It counts drawings too, though the reader in markup.stet passes over what's in them. The reader
+// goes on from where a browser ends the drawing, which can be at a tag such as <p>. But like any
+// other element here, a drawing is left alone until its own end tag.
 
 import html { Tag }
 import ./elements

@@ -1,11 +1,9 @@
 // Finds the parts of some HTML that decide where a marker can go.
 
 import html { Token }
-import html/scan
-import ./drawings
 import ./elements
 import ./left_alone { LeftAlone }
-import ./surroundings { Surroundings }
+import ./markup
 
 pub type Kind =
   | text       // text that's shown, with its entities still as they're written
@@ -30,44 +28,15 @@ pub fn of_html(source: Str) -> List<Segment> {
     every at in 0..later { result[at].end <= result[later].start }
   }
 
-  // The tokenizer reads from `base` on, and starts after any byte order mark.
-  var tokens = html.tokenizer(source), base = 0
-  var found = List<Segment>(), skipped = LeftAlone(), page = Surroundings(source)
-  var start = tokens.position
-  while tokens.next() is some(token) {
-    end = base + tokens.position
-    if end < start { panic("the tokenizer only moves forward") }
-
+  var found = List<Segment>(), left_alone = LeftAlone(), reader = markup.Reader(source)
+  while reader.next() is some(token) {
     // An element's own tags are outside it.
-    if token is :end(name) {
-      skipped.close(name)
-      page.close(name)
+    if token is :end(name) { left_alone.close(name) }
+    if not left_alone.is_inside() and kind_of(token) is some(kind) {
+      found.push(Segment { kind, start: reader.start(), end: reader.end })
     }
 
-    if not skipped.is_inside() and kind_of(token) is some(kind) {
-      // The tokenizer also passes over "</>", without a token.
-      while source.bytes[start..end].starts_with("</>") { start += 3 }
-      found.push(Segment { kind, start, end })
-    }
-
-    start = end
-    :start(tag) = token else continue
-    if page.may_misread(tag.name, source[end..]) { break }
-    skipped.open(tag)
-    page.open(tag.name)
-
-    // The tokenizer would read tags in a <noscript>, as if scripts were off, and can be wrong about
-    // a drawing. So a new one starts at the tag that ends them.
-    if tag.name == "noscript" {
-      base = scan.raw_text_end(source, end, "noscript")
-    } else if elements.starts_foreign_content(tag.name) and not tag.is_self_closing {
-      base = drawings.end_of(source, tag, end, edit page) else break
-    } else {
-      continue
-    }
-
-    tokens = html.tokenizer(source[base..])
-    start = base
+    if token is :start(tag) { left_alone.open(tag) }
   }
 
   found
