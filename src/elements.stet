@@ -1,22 +1,6 @@
 // Says what HTML's elements do to a run and to each other, by their names in lowercase. README.md
 // lists those that end a run or are left alone.
 
-// These follow the default styles in the HTML standard's section on rendering.
-const blocks = """
-  address article aside blockquote body center dd details dialog dir div dl dt fieldset figcaption
-  figure footer form frame frameset h1 h2 h3 h4 h5 h6 header hgroup hr html legend li listing main
-  menu nav ol p plaintext pre search section summary ul xmp
-  """
-
-const table_parts = "caption col colgroup table tbody td tfoot th thead tr"
-
-// A browser reads <image> as <img>.
-const boxes = "audio canvas embed iframe image img marquee math object svg video"
-
-const form_controls = "button input meter optgroup option progress select textarea"
-
-const run_enders = set_of("br wbr {blocks} {table_parts} {boxes} {form_controls}")
-
 // A browser reads no tags in these, nor in <noscript> unless scripts are turned off.
 const raw_text_elements =
   set_of("iframe noembed noframes noscript plaintext script style textarea title xmp")
@@ -29,7 +13,24 @@ const paragraph_enders = set_of("""
 
 fn set_of(names: Str) -> Set<Text> { Set.of(names.words().map(name => copy name)) }
 
-pub fn ends_run(name: Str) -> Bool { run_enders.has(name) }
+pub fn ends_run(name: Str) -> Bool {
+  match name {
+    "br" | "wbr" => true
+    // These blocks follow the default styles in the HTML standard's section on rendering.
+    "address" | "article" | "aside" | "blockquote" | "body" | "center" | "dd" | "details" => true
+    "dialog" | "dir" | "div" | "dl" | "dt" | "fieldset" | "figcaption" | "figure" | "footer" => true
+    "form" | "frame" | "frameset" | "header" | "hgroup" | "hr" | "html" | "legend" | "li" => true
+    "listing" | "main" | "menu" | "nav" | "ol" | "p" | "plaintext" | "pre" | "search" => true
+    "section" | "summary" | "ul" | "xmp" => true
+    // These are boxes. A browser reads <image> as <img>.
+    "audio" | "canvas" | "embed" | "iframe" | "image" | "img" | "marquee" | "math" => true
+    "object" | "svg" | "video" => true
+    // These are form controls.
+    "button" | "input" | "meter" | "optgroup" | "option" | "progress" | "select" => true
+    "textarea" => true
+    else => is_heading(name) or is_table_or_part(name)
+  }
+}
 
 pub fn has_raw_text(name: Str) -> Bool { raw_text_elements.has(name) }
 
@@ -50,12 +51,14 @@ pub fn is_table_part(name: Str) -> Bool {
   name is "caption" | "col" | "colgroup" | "tbody" | "td" | "tfoot" | "th" | "thead" | "tr"
 }
 
+pub fn is_table_or_part(name: Str) -> Bool { name == "table" or is_table_part(name) }
+
 // Whether the element can't be inside a <p>.
 pub fn ends_paragraph(name: Str) -> Bool { paragraph_enders.has(name) }
 
 // Whether the start tag may close a <select>, in a browser that ignores most others there.
 pub fn ends_select(name: Str) -> Bool {
-  name is "input" | "keygen" | "select" | "table" | "textarea" or is_table_part(name)
+  name is "input" | "keygen" | "select" | "textarea" or is_table_or_part(name)
 }
 
 // Whether `open` needs no end tag before a start tag for `next`.

@@ -65,7 +65,7 @@ pub fn Surroundings.open(edit self, name: Str) {
   edit level = @level
   if name == "select" { level.may_be_in_select = true }
   if name == "form" { level.may_be_in_form = true }
-  if name != "table" and not elements.is_table_part(name) { return }
+  if not elements.is_table_or_part(name) { return }
 
   if level.first_table_tag is none { level.first_table_tag = name }
   if name == "table" and not level.may_be_between_cells { level.tables += 1 }
@@ -80,7 +80,7 @@ pub fn Surroundings.close(edit self, name: Str) {
   edit level = @level
   if name == "select" { level.may_be_in_select = false }
   if name == "form" and not level.may_be_in_select { level.may_be_in_form = false }
-  if name != "table" and not elements.is_table_part(name) { return }
+  if not elements.is_table_or_part(name) { return }
 
   ends_table = name == "table" and level.tables > 0
   if ends_table { level.tables -= 1 }
