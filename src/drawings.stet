@@ -10,13 +10,13 @@ import ./surroundings { Surroundings }
 
 // Returns the offset of the tag that ends a drawing, whose start tag is `root` and ends at `from`.
 // Returns none if the drawing never ends, or is nested too badly to be sure.
-pub fn end_of(source: Str, root: Tag, from: Size, edit page: Surroundings) -> Size? {
+pub fn end_of(source: Str, root: Tag, from: Size, edit surroundings: Surroundings) -> Size? {
   claim if result is some(end) { end >= from }
 
   var drawing = Drawing {}, at = from
-  drawing.start_html(root, edit page) catch _ { return none }
+  drawing.start_html(root, edit surroundings) catch _ { return none }
   while at < source.size {
-    next = drawing.read(source, at, edit page) catch _ { return none }
+    next = drawing.read(source, at, edit surroundings) catch _ { return none }
     if drawing.open.is_empty() { return at }
     at = next
   }
@@ -36,19 +36,19 @@ type Element { name: Text, namespace: Namespace, holds_html: Bool, within: Withi
 
 fn Drawing.innermost(self) -> read Element { @open[@open.size - 1] }
 
-// Returns the name of the innermost element, if that's an HTML element.
-fn Drawing.parent(self) -> Str? {
+// Returns the name of the innermost element, or none if that isn't an HTML element.
+fn Drawing.innermost_html(self) -> Str? {
   if @innermost().namespace is :html { @innermost().name[..] } else { none }
 }
 
 // Reads one token, or an element's raw text with its start tag, and returns the offset after it.
-fn Drawing.read(edit self, source: Str, at: Size, edit page: Surroundings) -> Size {
+fn Drawing.read(edit self, source: Str, at: Size, edit surroundings: Surroundings) -> Size {
   claim if succeeds { result >= at }
 
   match scan.markup_at(source, at) {
     :text => return scan.text_end(source, at)
     :empty_end_tag => return at + "</>".size
-    :comment => return @comment_end(source, at, page)
+    :comment => return @comment_end(source, at, surroundings)
     :start_tag | :end_tag => {}
   }
 
@@ -56,39 +56,55 @@ fn Drawing.read(edit self, source: Str, at: Size, edit page: Surroundings) -> Si
   var tokens = html.tokenizer(source[at..])
   token = tokens.next() else return source.size
   end = at + tokens.position
-  if token is :end(name) { @end(name, edit page) }
-  :start(tag) = token else return end
-
-  if not @reads_as_html(tag) {
-    if not html.is_breakout_tag(tag) {
-      // A browser that ignored the drawing's start tag would take these for HTML.
-      matters_as_html = tag.name is "script" | "template" or elements.ends_select(tag.name)
-      if matters_as_html and page.may_ignore_tags() { fail BadNesting {} }
-      @start_foreign(tag, @innermost().namespace)
-      return end
+  match token {
+    :start(tag) => {
+      @start(tag, source[end..], edit surroundings)
+      if @is_in_raw_text() { return scan.raw_text_end(source, end, tag.name) }
     }
-
-    // A tag such as <p> closes the SVG or MathML around it.
-    while @open.last() is some(element) and not element.holds_html { _ = @open.pop() }
-    if @open.is_empty() { return end }
+    :end(name) => @end(name, edit surroundings)
+    :text(_) | :comment(_) => {}
   }
 
-  if page.may_misread(tag.name, source[end..]) { fail BadNesting {} }
-  @start_html(tag, edit page)
-  if elements.has_raw_text(tag.name) { scan.raw_text_end(source, end, tag.name) } else { end }
+  end
+}
+
+// A drawing's own <title>, <style> or <script> doesn't hold raw text.
+fn Drawing.is_in_raw_text(self) -> Bool {
+  not @open.is_empty() and @innermost_html() is some(name) and elements.has_raw_text(name)
 }
 
 // In SVG and MathML, CDATA lasts until "]]>". In HTML it's a comment, which ends at the first ">".
-fn Drawing.comment_end(self, source: Str, at: Size, page: Surroundings) -> Size {
+fn Drawing.comment_end(self, source: Str, at: Size, surroundings: Surroundings) -> Size {
   claim if succeeds { result >= at }
 
   as_comment = scan.comment(source, at).end
   if not source[at..].starts_with("<![CDATA[") { return as_comment }
 
   as_cdata = source[at..].find_bytes("]]>").map(size => at + size + "]]>".size) else source.size
-  may_be_in_html = @parent() is not none or page.may_ignore_tags()
+  may_be_in_html = @innermost_html() is not none or surroundings.may_ignore_tags()
   if may_be_in_html and as_cdata != as_comment { fail BadNesting {} }
   as_cdata
+}
+
+// Takes in a start tag, which `rest` follows.
+fn Drawing.start(edit self, tag: Tag, rest: Str, edit surroundings: Surroundings) {
+  if not @reads_as_html(tag) {
+    if not html.is_breakout_tag(tag) {
+      if surroundings.may_take_for_html(tag.name) { fail BadNesting {} }
+      return @start_foreign(tag, @innermost().namespace)
+    }
+
+    @break_out()
+    if @open.is_empty() { return }
+  }
+
+  if surroundings.may_misread(tag.name, rest) { fail BadNesting {} }
+  @start_html(tag, edit surroundings)
+}
+
+// A tag such as <p> closes the SVG or MathML around it.
+fn Drawing.break_out(edit self) {
+  while @open.last() is some(element) and not element.holds_html { _ = @open.pop() }
 }
 
 fn Drawing.reads_as_html(self, tag: Tag) -> Bool {
@@ -113,7 +129,7 @@ fn Drawing.start_foreign(edit self, tag: Tag, namespace: Namespace) {
   @open.push(Element { name: tag.name, namespace, holds_html, within })
 }
 
-fn Drawing.start_html(edit self, tag: Tag, edit page: Surroundings) {
+fn Drawing.start_html(edit self, tag: Tag, edit surroundings: Surroundings) {
   name = tag.name
   if name == "svg" { return @start_foreign(tag, :svg) }
   if name == "math" { return @start_foreign(tag, :math) }
@@ -121,12 +137,14 @@ fn Drawing.start_html(edit self, tag: Tag, edit page: Surroundings) {
   // Drawings often wrap their HTML in a <body>, and a browser ignores both of its tags.
   if name == "body" { return }
 
-  if name != "table" or not page.may_have_quirks {
-    while @parent() is some(parent) and elements.ends_at_start_tag(parent, name) { _ = @open.pop() }
+  if name != "table" or not surroundings.may_have_quirks {
+    while @innermost_html() is some(open) and elements.ends_at_start_tag(open, name) {
+      _ = @open.pop()
+    }
   }
 
-  if not @has_place_for(name, page) { fail BadNesting {} }
-  page.open(name)
+  if not @has_place_for(name, surroundings) { fail BadNesting {} }
+  surroundings.open(name)
   if html.is_void(name) or name == "image" or elements.is_table_part(name) { return }
 
   within = @innermost().within.entering(name)
@@ -134,34 +152,35 @@ fn Drawing.start_html(edit self, tag: Tag, edit page: Surroundings) {
 }
 
 // Whether a browser would put the HTML element here, without closing any other to make room.
-fn Drawing.has_place_for(self, name: Str, page: Surroundings) -> Bool {
-  if page.level.may_be_in_select and elements.ends_select(name) { return false }
+fn Drawing.has_place_for(self, name: Str, surroundings: Surroundings) -> Bool {
+  if surroundings.level.may_be_in_select and elements.ends_select(name) { return false }
 
   // A <p> that's the parent of a <table> counts as open, though a browser may have closed it. So
   // the elements that depend on their parent, such as <option>, have no place in a <p>.
   within = @innermost().within
-  if within.paragraph and elements.ends_paragraph(name) and @parent() != "p" { return false }
-  if elements.is_table_part(name) { return @parent() is some("table" | "template") }
-  if elements.is_heading(name) { return not elements.is_heading(@parent() else "") }
+  parent = @innermost_html()
+  if within.paragraph and elements.ends_paragraph(name) and parent != "p" { return false }
+  if elements.is_table_part(name) { return parent is some("table" | "template") }
+  if elements.is_heading(name) { return not elements.is_heading(parent else "") }
   match name {
     "li" => not within.item
     "dd" | "dt" => not within.definition
     "a" => not within.link
     "button" | "nobr" => not within.button_or_nobr
-    "rb" | "rp" | "rt" | "rtc" => @parent() is some("ruby" | "template")
-    "malignmark" | "mglyph" | "optgroup" | "option" => @parent() != "p"
-    "form" => not (page.level.may_be_in_form or page.level.may_be_between_cells)
-    "table" => not page.level.may_be_between_cells
+    "rb" | "rp" | "rt" | "rtc" => parent is some("ruby" | "template")
+    "malignmark" | "mglyph" | "optgroup" | "option" => parent != "p"
+    "form" => not (surroundings.level.may_be_in_form or surroundings.level.may_be_between_cells)
+    "table" => not surroundings.level.may_be_between_cells
     "frameset" | "head" | "html" | "plaintext" => false
     else => true
   }
 }
 
-fn Drawing.end(edit self, name: Str, edit page: Surroundings) {
+fn Drawing.end(edit self, name: Str, edit surroundings: Surroundings) {
   if name == "body" and @innermost().holds_html { return }
 
   // An end tag closes any SVG or MathML elements that were left open inside its own.
-  if @parent() is none {
+  if @innermost_html() is none {
     while @open.pop() is some(element) and element.namespace is not :html {
       if element.name == name { return }
     }
@@ -169,13 +188,13 @@ fn Drawing.end(edit self, name: Str, edit page: Surroundings) {
     fail BadNesting {}
   }
 
-  while @parent() is some(parent) and parent != name and elements.ends_at_end_tag(parent, name) {
+  while @innermost_html() is some(open) and open != name and elements.ends_at_end_tag(open, name) {
     _ = @open.pop()
   }
 
-  page.close(name)
-  if elements.is_table_part(name) and @parent() is some("table" | "template") { return }
-  if @parent() != name { fail BadNesting {} }
+  surroundings.close(name)
+  if elements.is_table_part(name) and @innermost_html() is some("table" | "template") { return }
+  if @innermost_html() != name { fail BadNesting {} }
   _ = @open.pop()
 }
 

@@ -33,12 +33,12 @@ pub fn Surroundings.new(source: Str) -> Surroundings {
 const spaces = ascii_set(" \t\n\u{c}\r")
 
 fn has_standard_doctype(source: Str) -> Bool {
-  page = source.trim_prefix("\u{feff}")
-  var at = page.skip(0, spaces)
-  while page[at..].starts_with("<!--") { at = page.skip(scan.comment(page, at).end, spaces) }
-  if not page[at..].starts_with("<!") { return false }
+  text = source.trim_prefix("\u{feff}")
+  var at = text.skip(0, spaces)
+  while text[at..].starts_with("<!--") { at = text.skip(scan.comment(text, at).end, spaces) }
+  if not text[at..].starts_with("<!") { return false }
 
-  doctype = page[at..].cut('>').0.lower_ascii().words().list().join(" ")
+  doctype = text[at..].cut('>').0.lower_ascii().words().list().join(" ")
   doctype is "<!doctype html" | `<!doctype html system "about:legacy-compat"`
 }
 
@@ -56,6 +56,12 @@ pub fn Surroundings.may_misread(self, name: Str, rest: Str) -> Bool {
   may_ignore =
     @may_be_in_columns() or (@level.may_be_in_select and name is not "script" | "textarea")
   may_ignore and elements.has_raw_text(name) and rest[..scan.raw_text_end(rest, 0, name)].has('<')
+}
+
+// Whether a browser might ignore the start tag of a drawing, and so act on this tag of the
+// drawing's own as it would in HTML.
+pub fn Surroundings.may_take_for_html(self, name: Str) -> Bool {
+  @may_ignore_tags() and (name is "script" | "template" or elements.ends_select(name))
 }
 
 // Takes in the start tag of an HTML element.
