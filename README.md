@@ -146,7 +146,7 @@ These take as given how the HTML is divided into tags and text, and what text it
 - **The rules for `mark` hold in the text that's shown.** There, the only escapes are percent escapes, and no break parts what one entity shows. Carrying each break back to the right place in the HTML is only tested.
 - **No marker is inside a tag, a comment or a doctype.** Each is in text that's shown, or just before a start tag or a tag that ends a run.
 
-The claims are on the four calls, `runs.of_word`, `joined.words_in` and `whole_names.costs`, and [src/rules.stet](src/rules.stet) defines their terms. Like the tests, they trust Stet's `unicode` and `html` libraries on where a visible character ends and which entities HTML has.
+The claims are on the four calls, `runs.of_chunk`, `joined.words_in` and `whole_names.costs`, and [src/rules.stet](src/rules.stet) defines their terms. Like the tests, they trust Stet's `unicode` and `html` libraries on where a visible character ends and which entities HTML has.
 
 ## What's only tested
 Besides the size and length of units:

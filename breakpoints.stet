@@ -11,6 +11,7 @@ pub module
 part src/rules, src/proofs/rules
 
 import ./src/cheapest
+import ./src/chunks { Chunk }
 import ./src/escapes { Form }
 import ./src/html_markers
 import ./src/joined
@@ -20,7 +21,6 @@ import ./src/shown { ShownText }
 import ./src/splice
 import ./src/units { Unit }
 import ./src/whole_names
-import ./src/words { Word }
 
 // The usual marker for plain text. In HTML, "<wbr>" is better, since it isn't copied with the text.
 pub const zero_width_space = "\u{200b}"
@@ -60,20 +60,20 @@ export fn mark(text: Str, limit: Int, marker: Str, names: [Text] = []) -> Text f
 export fn break_offsets(text: Str, limit: Int, marker: Str, names: [Text] = []) -> List<Size>
     fails Problem {
   claim fails == (limit < 1 or marker.is_empty())
-  spec long_words = words.longer_than(text, 0, limit, marker)
+  spec long_chunks = chunks.longer_than(text, 0, limit, marker)
 
   // Rules 1, 3, 5 and 8: a run that fits gets no marker, and any other gets the cheapest set that
   // keeps the limit, with none inside a word that fits between no-break spaces, or a name that fits
   // along with all that overlaps it. Measuring the units, finding those words and scoring the
   // places are only tested.
   claim if succeeds {
-    words_keep_rules(text, as_written, long_words, limit, marker, names, result)
+    chunks_keep_rules(text, as_written, long_chunks, limit, marker, names, result)
   }
 
-  // Rules 2 and 3: a marker only goes between the visible characters of a long word.
+  // Rules 2 and 3: a marker only goes between the visible characters of a long chunk.
   claim if succeeds {
     every offset in result {
-      any word in long_words { is_cut_in(text, :written, word, offset) }
+      any chunk in long_chunks { is_cut_in(text, :written, chunk, offset) }
     }
   }
 
@@ -143,75 +143,75 @@ fn as_shown(page: ShownText) -> Reading { Reading { form: :shown, ties: page.tie
 // Returns the offsets of a text's markers.
 fn text_offsets(text: Str, reading: Reading, limit: Int, marker: Str, names: [Text]) -> List<Size> {
   proved require limit >= 1 and not marker.is_empty()
-  spec long_words = words.longer_than(text, 0, limit, marker)
+  spec long_chunks = chunks.longer_than(text, 0, limit, marker)
 
-  claim words_keep_rules(text, reading, long_words, limit, marker, names, result)
+  claim chunks_keep_rules(text, reading, long_chunks, limit, marker, names, result)
   claim every offset in result {
-    any word in long_words { is_cut_in(text, reading.form, word, offset) }
+    any chunk in long_chunks { is_cut_in(text, reading.form, chunk, offset) }
   }
 
   claim every offset in result { not escapes.is_inside(text, reading.form, offset) }
   claim every offset in result { not reading.ties.has(offset) }
   claim ascend(result)
 
-  // A visible character takes at least a byte, so most words are ruled out by their size alone.
+  // A visible character takes at least a byte, so most chunks are ruled out by their size alone.
   var offsets = List<Size>(), from = 0
-  spec var done = List<Word>()
-  while words.next_longer_than(text, from, limit, marker) is some(word) {
-    invariant long_words == done + words.longer_than(text, from, limit, marker)
+  spec var done = List<Chunk>()
+  while chunks.next_longer_than(text, from, limit, marker) is some(chunk) {
+    invariant long_chunks == done + chunks.longer_than(text, from, limit, marker)
     invariant every offset in offsets {
       offset < from and not escapes.is_inside(text, reading.form, offset)
     }
 
     invariant every earlier in done { earlier.end <= from }
 
-    // The words that are done keep the rules, since later markers all fall after them.
-    invariant words_keep_rules(text, reading, done, limit, marker, names, offsets)
+    // The chunks that are done keep the rules, since later markers all fall after them.
+    invariant chunks_keep_rules(text, reading, done, limit, marker, names, offsets)
 
-    added = word_offsets(text, reading, word, limit, marker, names)
-    proof one_more_word(text, reading, done, word, limit, marker, names, offsets, added)
-    proof escapes_stay_in_words(text, reading.form, word, added)
+    added = chunk_offsets(text, reading, chunk, limit, marker, names)
+    proof one_more_chunk(text, reading, done, chunk, limit, marker, names, offsets, added)
+    proof escapes_stay_in_chunks(text, reading.form, chunk, added)
     offsets.append(added)
-    spec done += [word]
-    from = word.end
+    spec done += [chunk]
+    from = chunk.end
   }
 
   offsets
 }
 
-// Returns the offsets in `text` of one word's markers.
-fn word_offsets(
+// Returns the offsets in `text` of one chunk's markers.
+fn chunk_offsets(
   text: Str,
   reading: Reading,
-  word: Word,
+  chunk: Chunk,
   limit: Int,
   marker: Str,
   names: [Text],
 ) -> List<Size> {
   proved require limit >= 1 and not marker.is_empty()
-  claim word_keeps_rules(text, reading, word, limit, marker, names, result)
-  claim every offset in result { is_cut_in(text, reading.form, word, offset) }
+  claim chunk_keeps_rules(text, reading, chunk, limit, marker, names, result)
+  claim every offset in result { is_cut_in(text, reading.form, chunk, offset) }
   claim every offset in result { not reading.ties.has(offset) }
   claim ascend(result)
 
-  written = text[word.start..word.end]
-  all = runs.of_word(written, marker, word.start, reading)
+  written = text[chunk.start..chunk.end]
+  all = runs.of_chunk(written, marker, chunk.start, reading)
   var offsets = List<Size>()
   for at, run in all {
-    invariant every offset in offsets { at > 0 and offset < word.start + all[at - 1].end }
-    invariant every offset in offsets { is_cut_in(text, reading.form, word, offset) }
-    invariant runs_keep_rules(written, all[..at], word.start, limit, names, offsets)
+    invariant every offset in offsets { at > 0 and offset < chunk.start + all[at - 1].end }
+    invariant every offset in offsets { is_cut_in(text, reading.form, chunk, offset) }
+    invariant runs_keep_rules(written, all[..at], chunk.start, limit, names, offsets)
 
-    added = run_offsets(written, run, word.start, limit, names)
-    proof one_more_run(written, all[..at], run, word.start, limit, names, offsets, added)
+    added = run_offsets(written, run, chunk.start, limit, names)
+    proof one_more_run(written, all[..at], run, chunk.start, limit, names, offsets, added)
     offsets.append(added)
   }
 
   offsets
 }
 
-// Returns the offsets of one run's markers, where its word starts at `base`.
-fn run_offsets(word: Str, run: Run, base: Size, limit: Int, names: [Text]) -> List<Size> {
+// Returns the offsets of one run's markers, where its chunk starts at `base`.
+fn run_offsets(chunk: Str, run: Run, base: Size, limit: Int, names: [Text]) -> List<Size> {
   proved require limit >= 1 and units.cover(run.units, run.start, run.end)
   claim every offset in result { base + run.start < offset < base + run.end }
   claim every offset in result {
@@ -219,26 +219,26 @@ fn run_offsets(word: Str, run: Run, base: Size, limit: Int, names: [Text]) -> Li
   }
 
   claim ascend(result)
-  claim run_keeps_rules(word, run.units, base, limit, names, result)
+  claim run_keeps_rules(chunk, run.units, base, limit, names, result)
 
-  breaks_in(word, run.units, limit, names).map(at => base + run.units[at].start)
+  breaks_in(chunk, run.units, limit, names).map(at => base + run.units[at].start)
 }
 
 // Returns the indexes of the units that get a marker before them.
-fn breaks_in(word: Str, run: [Unit], limit: Int, names: [Text]) -> List<Size> {
+fn breaks_in(chunk: Str, run: [Unit], limit: Int, names: [Text]) -> List<Size> {
   proved require limit >= 1 and units.are_in_order(run)
   claim if run.sum(unit => unit.length) <= limit { result.is_empty() }
   claim every at in result { 0 < at < run.size }
   claim ascend(result)
   claim run.is_empty() or cheapest.is_allowed(columns_of(run), limit, result, run.size)
-  claim if length_of(run) > limit { is_best(word, run, limit, names, result) }
+  claim if length_of(run) > limit { is_best(chunk, run, limit, names, result) }
   claim if length_of(run) > limit { spares_short_words(run, limit, result) }
-  claim if length_of(run) > limit { spares_names(word, run, limit, names, result) }
+  claim if length_of(run) > limit { spares_names(chunk, run, limit, names, result) }
 
   columns = columns_of(run)
   if columns[run.size] <= limit { return [] }
 
-  cheapest.breaks(columns, whole_names.costs(word, run, columns, limit, names), limit)
+  cheapest.breaks(columns, whole_names.costs(chunk, run, columns, limit, names), limit)
 }
 
 // Returns the length of the run before each unit, and then its whole length.

@@ -4,8 +4,8 @@
 // a separator. quotes.stet says where the text shows that it faces another way.
 
 import unicode
+import ./chunks
 import ./units { Unit }
-import ./words
 
 // `caseless` has the other letters, and symbols such as emoji. `glue` asks not to be broken at.
 pub type Class =
@@ -57,8 +57,8 @@ pub inline fn class_of(char: Char) -> Class {
     '>' => :closing
     '`' => :separator
     '\u{2011}' | '\u{2060}' | '\u{feff}' => :glue
-    _ if words.is_no_break_space(char) => :glue
-    _ if words.is_breaking_space(char) => :separator  // A run only has one if it's escaped.
+    _ if chunks.is_no_break_space(char) => :glue
+    _ if chunks.is_breaking_space(char) => :separator  // A run only has one if it's escaped.
     else => class_of_category(unicode.category(char))
   }
 }

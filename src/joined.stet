@@ -5,26 +5,27 @@ import ./kinds
 import ./places { Place }
 import ./units { Unit }
 
-// The indexes of a word's units in its run.
-pub data Span { start: Size, end: Size }
+// What lies between no-break spaces, with the punctuation that belongs to it. These are the indexes
+// of its units in its run.
+pub data Word { start: Size, end: Size }
 
-pub spec fn is_short(run: [Unit], word: Span, limit: Int) -> Bool {
+pub spec fn is_short(run: [Unit], word: Word, limit: Int) -> Bool {
   word.start < word.end <= run.size and run[word.start..word.end].sum(unit => unit.length) <= limit
 }
 
 // Whether a break inside any of the words that fit costs more than one at each of its ends.
-pub spec fn favor_short_words(costs: [u16], run: [Unit], all: [Span], limit: Int) -> Bool {
+pub spec fn favor_short_words(costs: [u16], run: [Unit], all: [Word], limit: Int) -> Bool {
   every word in all {
     if is_short(run, word, limit) { cheapest.is_dear_between(costs, word.start, word.end) }
   }
 }
 
-pub spec fn is_in_short_word(run: [Unit], all: [Span], limit: Int, at: Int) -> Bool {
+pub spec fn is_in_short_word(run: [Unit], all: [Word], limit: Int, at: Int) -> Bool {
   any word in all { word.start < at < word.end and is_short(run, word, limit) }
 }
 
 // Whether just the places inside the words that fit are dearer than a last resort.
-pub spec fn single_out_short_words(costs: [u16], run: [Unit], all: [Span], limit: Int) -> Bool {
+pub spec fn single_out_short_words(costs: [u16], run: [Unit], all: [Word], limit: Int) -> Bool {
   costs.size == run.size + 1 and every at, cost in costs {
     if is_in_short_word(run, all, limit, at) {
       cost == Place.inside_short_word.other
@@ -43,7 +44,7 @@ pub fn costs(run: [Unit], limit: Int) -> List<u16> {
 
   // Most long runs are a single word.
   all = words_in(run)
-  if all == [Span { start: 0, end: run.size }] { return places.costs(run, kinds.of_run(run)) }
+  if all == [Word { start: 0, end: run.size }] { return places.costs(run, kinds.of_run(run)) }
 
   // Only the places in a word and beside the spaces between two words are any better than this.
   var scored = List.filled(run.size + 1, Place.last_resort.other)
@@ -78,7 +79,7 @@ fn costs_inside(word: [Unit], limit: Int) -> List<u16> {
 
 // Returns what lies between the no-break spaces, in order. Punctuation that stands alone is joined
 // to the word that it belongs to, or is a word itself if the run has none on that side.
-pub fn words_in(run: [Unit]) -> List<Span> {
+pub fn words_in(run: [Unit]) -> List<Word> {
   claim every at in 0..run.size {
     run[at].is_no_break_space() or any word in result { word.start <= at < word.end }
   }
@@ -93,7 +94,7 @@ pub fn words_in(run: [Unit]) -> List<Span> {
     every at in 0..later { result[at].end < result[later].start }
   }
 
-  var found = List<Span>(), start = 0, follows_opening = false
+  var found = List<Word>(), start = 0, follows_opening = false
   while start < run.size {
     invariant every at in 0..min(start, run.size) {
       run[at].is_no_break_space() or any word in found { word.start <= at < word.end }
@@ -106,7 +107,7 @@ pub fn words_in(run: [Unit]) -> List<Span> {
       if not found.is_empty() and (follows_opening or role is :trailing) {
         found[found.size - 1].end = end
       } else {
-        found.push(Span { start, end })
+        found.push(Word { start, end })
       }
 
       // The last word now holds this stretch, and no word has shrunk. These save a long search.

@@ -6,11 +6,11 @@ spec fn ascend(offsets: [Size]) -> Bool {
   every at in 1..offsets.size { offsets[at - 1] < offsets[at] }
 }
 
-// Whether the offset is inside the word, but not inside one of its visible characters or escapes.
-spec fn is_cut_in(text: Str, form: Form, word: Word, offset: Size) -> Bool {
-  word.start < offset < word.end
-    and text.slice(word.start, word.end) is some(written)
-    and units.may_cut(written, form, offset - word.start)
+// Whether the offset is inside the chunk, but not inside one of its visible characters or escapes.
+spec fn is_cut_in(text: Str, form: Form, chunk: Chunk, offset: Size) -> Bool {
+  chunk.start < offset < chunk.end
+    and text.slice(chunk.start, chunk.end) is some(written)
+    and units.may_cut(written, form, offset - chunk.start)
 }
 
 // The offsets that are in a run, or at either end of it.
@@ -18,38 +18,38 @@ spec fn within(offsets: [Size], base: Int, run: Run) -> [Size] {
   offsets.filter(offset => base + run.start <= offset <= base + run.end)
 }
 
-spec fn words_keep_rules(
+spec fn chunks_keep_rules(
   text: Str,
   reading: Reading,
-  all: [Word],
+  all: [Chunk],
   limit: Int,
   marker: Str,
   names: [Text],
   offsets: [Size],
 ) -> Bool {
-  every word in all {
-    word_keeps_rules(text, reading, word, limit, marker, names, offsets)
+  every chunk in all {
+    chunk_keeps_rules(text, reading, chunk, limit, marker, names, offsets)
   }
 }
 
-spec fn word_keeps_rules(
+spec fn chunk_keeps_rules(
   text: Str,
   reading: Reading,
-  word: Word,
+  chunk: Chunk,
   limit: Int,
   marker: Str,
   names: [Text],
   offsets: [Size],
 ) -> Bool {
   opaque
-  runs_in(text, reading, word, marker) is some(all)
-    and text.slice(word.start, word.end) is some(written)
-    and runs_keep_rules(written, all, word.start, limit, names, offsets)
+  runs_in(text, reading, chunk, marker) is some(all)
+    and text.slice(chunk.start, chunk.end) is some(written)
+    and runs_keep_rules(written, all, chunk.start, limit, names, offsets)
 }
 
-// `base` is where the runs' word starts in the text.
+// `base` is where the runs' chunk starts in the text.
 spec fn runs_keep_rules(
-  word: Str,
+  chunk: Str,
   all: [Run],
   base: Int,
   limit: Int,
@@ -57,13 +57,13 @@ spec fn runs_keep_rules(
   offsets: [Size],
 ) -> Bool {
   every run in all {
-    run_keeps_rules(word, run.units, base, limit, names, within(offsets, base, run))
+    run_keeps_rules(chunk, run.units, base, limit, names, within(offsets, base, run))
   }
 }
 
 // Here `offsets` has just the run's own markers.
 spec fn run_keeps_rules(
-  word: Str,
+  chunk: Str,
   run: [Unit],
   base: Int,
   limit: Int,
@@ -74,9 +74,9 @@ spec fn run_keeps_rules(
   if length_of(run) <= limit { return offsets.is_empty() }
   any chosen: List<Size> {
     stand_before(offsets, run, base, chosen)
-      and is_best(word, run, limit, names, chosen)
+      and is_best(chunk, run, limit, names, chosen)
       and spares_short_words(run, limit, chosen)
-      and spares_names(word, run, limit, names, chosen)
+      and spares_names(chunk, run, limit, names, chosen)
   }
 }
 
@@ -90,17 +90,17 @@ spec fn stand_before(offsets: [Size], run: [Unit], base: Int, chosen: [Size]) ->
 
 // Whether each piece is within the limit or is a single unit, and no other such set of breaks is
 // cheaper, or as cheap and later.
-spec fn is_best(word: Str, run: [Unit], limit: Int, names: [Text], chosen: [Size]) -> Bool {
+spec fn is_best(chunk: Str, run: [Unit], limit: Int, names: [Text], chosen: [Size]) -> Bool {
   opaque
   run.size > 0
     and units.are_in_order(run)
     and length_of(run) > limit
     and columns_of(run) returns _
-    and whole_names.costs(word, run, columns_of(run), limit, names) returns _
+    and whole_names.costs(chunk, run, columns_of(run), limit, names) returns _
     and cheapest.is_allowed(columns_of(run), limit, chosen, run.size)
     and cheapest.is_unbeaten(
       columns_of(run),
-      whole_names.costs(word, run, columns_of(run), limit, names),
+      whole_names.costs(chunk, run, columns_of(run), limit, names),
       limit,
       chosen,
     )
@@ -115,11 +115,11 @@ spec fn spares_short_words(run: [Unit], limit: Int, chosen: [Size]) -> Bool {
 }
 
 // Whether there's no break inside a name, where it fits along with all that overlaps it.
-spec fn spares_names(word: Str, run: [Unit], limit: Int, names: [Text], chosen: [Size]) -> Bool {
+spec fn spares_names(chunk: Str, run: [Unit], limit: Int, names: [Text], chosen: [Size]) -> Bool {
   opaque
   joined.words_in(run) returns _ and columns_of(run) returns _ and every from in 0..run.size {
     every to in from..=run.size {
-      if whole_names.is_stretch(word, run, joined.words_in(run), limit, names, from, to)
+      if whole_names.is_stretch(chunk, run, joined.words_in(run), limit, names, from, to)
           and cheapest.fits(columns_of(run), limit, from, to) {
         cheapest.has_none_between(chosen, from, to)
       }
@@ -149,18 +149,19 @@ spec fn shown_keeps_rules(
   names: [Text],
   breaks: [Size],
 ) -> Bool {
-  long_words = words.longer_than(page.text, 0, limit, marker)
-  words_keep_rules(page.text, as_shown(page), long_words, limit, marker, names, breaks)
+  long_chunks = chunks.longer_than(page.text, 0, limit, marker)
+  chunks_keep_rules(page.text, as_shown(page), long_chunks, limit, marker, names, breaks)
     and ascend(breaks)
     and every at in breaks {
       not page.ties.has(at)
         and not escapes.is_inside(page.text, :shown, at)
-        and any word in long_words { is_cut_in(page.text, :shown, word, at) }
+        and any chunk in long_chunks { is_cut_in(page.text, :shown, chunk, at) }
     }
 }
 
-// Only claims call this. It's none if the call wouldn't return, which `word_keeps_rules` rules out.
-fn runs_in(text: Str, reading: Reading, word: Word, marker: Str) -> List<Run>? {
+// Only claims call this. It's none if the call wouldn't return, and `chunk_keeps_rules` requires
+// that it would.
+fn runs_in(text: Str, reading: Reading, chunk: Chunk, marker: Str) -> List<Run>? {
   if marker.is_empty() { return none }
-  runs.of_word(try text.slice(word.start, word.end), marker, word.start, reading)
+  runs.of_chunk(try text.slice(chunk.start, chunk.end), marker, chunk.start, reading)
 }

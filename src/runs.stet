@@ -1,4 +1,4 @@
-// Splits a word into unbroken runs, at the markers that it already has.
+// Splits a chunk into unbroken runs, at the markers that it already has.
 
 import ./escapes { Form }
 import ./units { Unit }
@@ -7,41 +7,41 @@ import ./units { Unit }
 // offsets in that text, is taken for one unit.
 pub data Reading { form: Form, ties: Set<Size> = Set() }
 
-// The offsets are in the word. A run is empty if there's nothing between two markers.
+// The offsets are in the chunk. A run is empty if there's nothing between two markers.
 pub data Run { start: Size, end: Size, units: List<Unit> }
 
 // Whether the runs are in order, each made of its units and followed by a marker, up to `next`.
-spec fn lead_to(word: [u8], marker: [u8], runs: [Run], next: Int) -> Bool {
+spec fn lead_to(chunk: [u8], marker: [u8], runs: [Run], next: Int) -> Bool {
   (if runs.is_empty() { next == 0 } else { runs[0].start == 0 }) and every at, run in runs {
     units.cover(run.units, run.start, run.end)
-      and appears_at(word, marker, run.end)
+      and appears_at(chunk, marker, run.end)
       and run.end + marker.size == if at + 1 < runs.size { runs[at + 1].start } else { next }
   }
 }
 
-// Whether the word is just these runs, with a marker between each and the next.
-pub spec fn make_up(word: [u8], marker: [u8], runs: [Run]) -> Bool {
+// Whether the chunk is just these runs, with a marker between each and the next.
+pub spec fn make_up(chunk: [u8], marker: [u8], runs: [Run]) -> Bool {
   last = runs.last() else return false
-  lead_to(word, marker, runs[..runs.size - 1], last.start)
+  lead_to(chunk, marker, runs[..runs.size - 1], last.start)
     and units.cover(last.units, last.start, last.end)
-    and last.end == word.size
+    and last.end == chunk.size
 }
 
-pub spec fn may_cut_between(word: Str, form: Form, run: [Unit]) -> Bool {
-  every at in 1..run.size { units.may_cut(word, form, run[at].start) }
+pub spec fn may_cut_between(chunk: Str, form: Form, run: [Unit]) -> Bool {
+  every at in 1..run.size { units.may_cut(chunk, form, run[at].start) }
 }
 
-// Returns the word's runs, in order. It starts at `base` in its text.
-pub fn of_word(word: Str, marker: Str, base: Size, reading: Reading) -> List<Run> {
+// Returns the chunk's runs, in order. It starts at `base` in its text.
+pub fn of_chunk(chunk: Str, marker: Str, base: Size, reading: Reading) -> List<Run> {
   proved require not marker.is_empty()
-  claim make_up(word, marker, result)
-  claim every run in result { may_cut_between(word, reading.form, run.units) }
+  claim make_up(chunk, marker, result)
+  claim every run in result { may_cut_between(chunk, reading.form, run.units) }
   claim every run in result {
     every at in 1..run.units.size { not reading.ties.has(base + run.units[at].start) }
   }
 
   claim every run in result {
-    units.cover(run.units, run.start, run.end) and run.end <= word.size
+    units.cover(run.units, run.start, run.end) and run.end <= chunk.size
   }
 
   claim every later in 0..result.size {
@@ -49,12 +49,12 @@ pub fn of_word(word: Str, marker: Str, base: Size, reading: Reading) -> List<Run
   }
 
   form = reading.form
-  all = units.join_at(word, form, units.split(word, form), base, reading.ties)
-  if not word.contains(marker) { return [Run { start: 0, end: word.size, units: all }] }
+  all = units.join_at(chunk, form, units.split(chunk, form), base, reading.ties)
+  if not chunk.contains(marker) { return [Run { start: 0, end: chunk.size, units: all }] }
 
   var runs = List<Run>(), run = List<Unit>(), run_start = 0
   for index, unit in all {
-    invariant run_start <= word.size and lead_to(word, marker, runs, run_start)
+    invariant run_start <= chunk.size and lead_to(chunk, marker, runs, run_start)
     invariant units.cover(
       run,
       run_start,
@@ -62,31 +62,31 @@ pub fn of_word(word: Str, marker: Str, base: Size, reading: Reading) -> List<Run
     )
 
     var start = max(unit.start, run_start)
-    if find_marker(word, form, unit, start, marker) is some(at) {
-      if start < at { run.push(part_of(word, form, unit, start, at)) }
+    if find_marker(chunk, form, unit, start, marker) is some(at) {
+      if start < at { run.push(part_of(chunk, form, unit, start, at)) }
       runs.push(Run { start: run_start, end: at, units: replace(edit run, []) })
       run_start = at + marker.size
       start = run_start
     }
 
-    if start < unit.end { run.push(part_of(word, form, unit, start, unit.end)) }
+    if start < unit.end { run.push(part_of(chunk, form, unit, start, unit.end)) }
   }
 
-  runs.push(Run { start: run_start, end: word.size, units: run })
+  runs.push(Run { start: run_start, end: chunk.size, units: run })
   runs
 }
 
 // Returns the offset of a marker that starts in the unit, at or after `from`. A mere part of the
 // unit doesn't count, such as the ";" of "&amp;".
-fn find_marker(word: Str, form: Form, unit: Unit, from: Size, marker: Str) -> Size? {
-  claim if result is some(at) { from <= at < unit.end and appears_at(word, marker, at) }
+fn find_marker(chunk: Str, form: Form, unit: Unit, from: Size, marker: Str) -> Size? {
+  claim if result is some(at) { from <= at < unit.end and appears_at(chunk, marker, at) }
 
   // A unit has only one base. Trying just the first match keeps a huge unit's time linear.
   var is_first = true
   for at in from..unit.end {
-    if not word.bytes[at..].starts_with(marker) { continue }
+    if not chunk.bytes[at..].starts_with(marker) { continue }
     end = at + marker.size
-    if end > unit.end or (is_first and is_base(word[unit.start..at], word[end..unit.end], form)) {
+    if end > unit.end or (is_first and is_base(chunk[unit.start..at], chunk[end..unit.end], form)) {
       return at
     }
 
@@ -103,7 +103,7 @@ fn is_base(before: Str, after: Str, form: Form) -> Bool {
 }
 
 // A marker can share a unit with the text beside it, as the ">" of "<wbr>" does with an accent.
-fn part_of(word: Str, form: Form, unit: Unit, start: Size, end: Size) -> Unit {
+fn part_of(chunk: Str, form: Form, unit: Unit, start: Size, end: Size) -> Unit {
   if start == unit.start and end == unit.end { return unit }
-  units.single(word, start, end, form)
+  units.single(chunk, start, end, form)
 }

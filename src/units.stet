@@ -1,15 +1,15 @@
-// Splits a word into its indivisible units: visible characters, percent escapes and HTML entities.
+// Splits a chunk into its indivisible units: visible characters, percent escapes and HTML entities.
 
 import html
 import unicode
+import ./chunks
 import ./escapes { Escape, Form }
-import ./words
 
 // Stands for a byte of a percent-encoded character beyond ASCII, which is most often a letter.
 const encoded_letter: Char = 'ª'
 
 pub data Unit {
-  // The offsets of its bytes in the word.
+  // The offsets of its bytes in the chunk.
   start: Size,
   end: Size,
   // The visible characters that it's written with, so 3 for "%2F".
@@ -25,7 +25,7 @@ pub data Unit {
 
 // It may have an accent on it, or follow a prefix such as U+06DD, the end of a verse in Arabic.
 pub fn Unit.is_no_break_space(self) -> Bool {
-  words.is_no_break_space(@first) or words.is_no_break_space(@ending)
+  chunks.is_no_break_space(@first) or chunks.is_no_break_space(@ending)
 }
 
 // Whether a unit has some bytes, and no more visible characters than bytes.
@@ -52,42 +52,42 @@ pub spec fn are_in_order(units: [Unit]) -> Bool {
     }
 }
 
-// Whether `at` is reached from the start of the word, by reading whole visible characters.
-pub spec fn is_between_characters(word: Str, at: Int) -> Bool {
+// Whether `at` is reached from the start of the chunk, by reading whole visible characters.
+pub spec fn is_between_characters(chunk: Str, at: Int) -> Bool {
   decreases max(at, 0)
 
-  at == 0 or any start in 0..min(at, word.size) {
-    character_end(word, start) == at and is_between_characters(word, start)
+  at == 0 or any start in 0..min(at, chunk.size) {
+    character_end(chunk, start) == at and is_between_characters(chunk, start)
   }
 }
 
-pub spec fn may_cut(word: Str, form: Form, at: Int) -> Bool {
+pub spec fn may_cut(chunk: Str, form: Form, at: Int) -> Bool {
   opaque
-  is_between_characters(word, at) and not escapes.is_inside(word, form, at)
+  is_between_characters(chunk, at) and not escapes.is_inside(chunk, form, at)
 }
 
-// Returns units that cover the word, in order.
-pub fn split(word: Str, form: Form = :written) -> List<Unit> {
-  claim cover(result, 0, word.size)
-  claim every unit in result { may_cut(word, form, unit.start) }
+// Returns units that cover the chunk, in order.
+pub fn split(chunk: Str, form: Form = :written) -> List<Unit> {
+  claim cover(result, 0, chunk.size)
+  claim every unit in result { may_cut(chunk, form, unit.start) }
 
-  units = split_as_written(word, form)
-  if form is :written and word.has('&') { join_as_decoded(word, units) } else { units }
+  units = split_as_written(chunk, form)
+  if form is :written and chunk.has('&') { join_as_decoded(chunk, units) } else { units }
 }
 
 // Joins each unit to the one before it if it starts at one of the `ties`. Those are offsets in a
-// text where the word starts at `base`.
+// text where the chunk starts at `base`.
 pub fn join_at(
-  word: Str,
+  chunk: Str,
   form: Form,
   take units: List<Unit>,
   base: Size,
   ties: Set<Size>,
 ) -> List<Unit> {
-  proved require cover(units, 0, word.size)
-  proved require every unit in units { may_cut(word, form, unit.start) }
-  claim cover(result, 0, word.size)
-  claim every unit in result { may_cut(word, form, unit.start) }
+  proved require cover(units, 0, chunk.size)
+  proved require every unit in units { may_cut(chunk, form, unit.start) }
+  claim cover(result, 0, chunk.size)
+  claim every unit in result { may_cut(chunk, form, unit.start) }
   claim every at in 1..result.size { not ties.has(base + result[at].start) }
 
   if ties.is_empty() { return units }
@@ -111,44 +111,44 @@ pub fn join_at(
 }
 
 // Returns the bytes from `start` to `end` as one unit.
-pub fn single(word: Str, start: Size, end: Size, form: Form = :written) -> Unit {
-  require start < end and word.slice(start, end) is not none
+pub fn single(chunk: Str, start: Size, end: Size, form: Form = :written) -> Unit {
+  require start < end and chunk.slice(start, end) is not none
 
-  written = word[start..end]
+  written = chunk[start..end]
   parts = split_as_written(written, form)
   Unit {
-    ..unit_at(word[..end], form, start),
+    ..unit_at(chunk[..end], form, start),
     end,
     length: unicode.grapheme_count(written),
     ending: parts[parts.size - 1].ending,
   }
 }
 
-// Cuts the word at each boundary between visible characters that isn't inside an escape.
-fn split_as_written(word: Str, form: Form) -> List<Unit> {
-  claim cover(result, 0, word.size)
-  claim every unit in result { may_cut(word, form, unit.start) }
+// Cuts the chunk at each boundary between visible characters that isn't inside an escape.
+fn split_as_written(chunk: Str, form: Form) -> List<Unit> {
+  claim cover(result, 0, chunk.size)
+  claim every unit in result { may_cut(chunk, form, unit.start) }
 
   var units = List<Unit>(), start = 0, escape_end = 0
-  while start < word.size {
-    invariant is_between_characters(word, start)
-    invariant escapes_end_by(word, form, start, escape_end)
+  while start < chunk.size {
+    invariant is_between_characters(chunk, start)
+    invariant escapes_end_by(chunk, form, start, escape_end)
 
-    end = character_end(word, start) else panic("a character ends at a boundary")
-    if start >= escape_end { units.push(unit_at(word, form, start)) }
+    end = character_end(chunk, start) else panic("a character ends at a boundary")
+    if start >= escape_end { units.push(unit_at(chunk, form, start)) }
     edit unit = units[units.size - 1]
     unit.end = end
     unit.length += 1
 
     // An escape can start inside a visible character, after a prefix such as U+0600.
     for at in start..end {
-      if word[at] is '%' | '&' and escapes.at_start(word[at..], form) is some(escape) {
+      if chunk[at] is '%' | '&' and escapes.at_start(chunk[at..], form) is some(escape) {
         escape_end = max(escape_end, at + escape.size())
-        if at > start { unit.ending = unit_at(word, form, at).ending }
+        if at > start { unit.ending = unit_at(chunk, form, at).ending }
       }
     }
 
-    if end > escape_end { unit.ending = last_char(word[start..end]) }
+    if end > escape_end { unit.ending = last_char(chunk[start..end]) }
     start = end
   }
 
@@ -156,22 +156,22 @@ fn split_as_written(word: Str, form: Form) -> List<Unit> {
 }
 
 // Whether each escape that starts before `before` is over by `limit`.
-spec fn escapes_end_by(word: [u8], form: Form, before: Int, limit: Int) -> Bool {
+spec fn escapes_end_by(chunk: [u8], form: Form, before: Int, limit: Int) -> Bool {
   every start in 0..before {
-    every end in start..=word.size {
-      end <= limit or not escapes.is_escape(word[start..end], form)
+    every end in start..=chunk.size {
+      end <= limit or not escapes.is_escape(chunk[start..end], form)
     }
   }
 }
 
 // Returns the end of the visible character at `start`, or none if that's inside a code point.
-fn character_end(word: Str, start: Size) -> Size? {
-  start + unicode.first_graphemes(try word.slice(start, word.size), 1).size
+fn character_end(chunk: Str, start: Size) -> Size? {
+  start + unicode.first_graphemes(try chunk.slice(start, chunk.size), 1).size
 }
 
 // Returns an empty unit that reads as the character or the escape at `start`.
-fn unit_at(word: Str, form: Form, start: Size) -> Unit {
-  rest = word[start..]
+fn unit_at(chunk: Str, form: Form, start: Size) -> Unit {
+  rest = chunk[start..]
   escape = escapes.at_start(rest, form)
   (first, last) = match escape {
     none => twice(reading_of(rest))
@@ -181,7 +181,7 @@ fn unit_at(word: Str, form: Form, start: Size) -> Unit {
     some(:bare_name(size)) => (Char('&'), Char(rest[size - 1]))
   }
 
-  is_continuation = escape is some(:percent(0x80..=0xbf)) and is_unfinished(word[..start])
+  is_continuation = escape is some(:percent(0x80..=0xbf)) and is_unfinished(chunk[..start])
   Unit { start, end: start, length: 0, first, last, ending: last, is_continuation }
 }
 
@@ -217,16 +217,16 @@ fn last_char(text: Str) -> Char {
 }
 
 // Joins the units that make one visible character once entities are decoded, such as "e&#x301;".
-fn join_as_decoded(word: Str, units: [Unit]) -> List<Unit> {
-  proved require cover(units, 0, word.size)
-  proved require every unit in units { may_cut(word, :written, unit.start) }
-  claim cover(result, 0, word.size)
-  claim every unit in result { may_cut(word, :written, unit.start) }
+fn join_as_decoded(chunk: Str, units: [Unit]) -> List<Unit> {
+  proved require cover(units, 0, chunk.size)
+  proved require every unit in units { may_cut(chunk, :written, unit.start) }
+  claim cover(result, 0, chunk.size)
+  claim every unit in result { may_cut(chunk, :written, unit.start) }
 
   var decoded = "", decoded_starts = List<Size>()
   for unit in units {
     decoded_starts.push(decoded.size)
-    written = word[unit.start..unit.end]
+    written = chunk[unit.start..unit.end]
     if written.has('&') { decoded.add(html.unescape(written)) } else { decoded.add(written) }
   }
 

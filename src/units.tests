@@ -1,6 +1,6 @@
-// Writes the word with a space between its units.
-fn spaced(word: Str) -> Text {
-  split(word).map(unit => word[unit.start..unit.end]).join(" ")
+// Writes the chunk with a space between its units.
+fn spaced(chunk: Str) -> Text {
+  split(chunk).map(unit => chunk[unit.start..unit.end]).join(" ")
 }
 
 test spaced {
@@ -53,7 +53,7 @@ test "an escape is as long as it's written, and reads as what it stands for" {
 }
 
 test "a unit ends with its last code point, however that's written" {
-  (word, ending) = each(
+  (chunk, ending) = each(
     ("%2F", '/'),
     ("e\u{301}", '\u{301}'),
     ("e&#x301;", '\u{301}'),
@@ -61,8 +61,8 @@ test "a unit ends with its last code point, however that's written" {
     ("\u{600}&lt;", '<'),
   )
 
-  expect split(word).map(unit => unit.ending) == [ending]
-  expect single("<wbr>{word}", 5, 5 + word.size).ending == ending
+  expect split(chunk).map(unit => unit.ending) == [ending]
+  expect single("<wbr>{chunk}", 5, 5 + chunk.size).ending == ending
 }
 
 test "every percent escape is one unit, which reads as its byte or as a letter" {
@@ -84,7 +84,7 @@ test "only the later bytes of an encoded character continue it" (char: Char, str
   expect not split("%F0a{lone}")[2].is_continuation
 }
 
-test "the units cover any word" (word: Text) {
-  expect split(word).map(unit => word[unit.start..unit.end]).join("") == word
-  expect split(word).all(unit => unit.start < unit.end and unit.length > 0)
+test "the units cover any chunk" (chunk: Text) {
+  expect split(chunk).map(unit => chunk[unit.start..unit.end]).join("") == chunk
+  expect split(chunk).all(unit => unit.start < unit.end and unit.length > 0)
 }

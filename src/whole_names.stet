@@ -3,15 +3,15 @@
 part proofs/whole_names
 
 import ./cheapest
-import ./joined { Span }
+import ./joined { Word }
 import ./places { Place }
 import ./units { Unit }
 
 // Whether a break before the unit at `at` would be inside one of the names, where the run has it.
-pub spec fn is_in_name(word: [u8], run: [Unit], names: [Text], at: Int) -> Bool {
+pub spec fn is_in_name(chunk: [u8], run: [Unit], names: [Text], at: Int) -> Bool {
   0 < at < run.size and any name in names {
     any start in run[0].start..run[at].start {
-      appears_at(word, name, start) and run[at].start < start + name.size <= run[run.size - 1].end
+      appears_at(chunk, name, start) and run[at].start < start + name.size <= run[run.size - 1].end
     }
   }
 }
@@ -19,23 +19,23 @@ pub spec fn is_in_name(word: [u8], run: [Unit], names: [Text], at: Int) -> Bool 
 // Whether each place between two others is in a name or in a word that fits, and those two aren't.
 // The only way to keep all of those whole is to keep this stretch in one piece.
 pub spec fn is_stretch(
-  word: [u8],
+  chunk: [u8],
   run: [Unit],
-  all: [Span],
+  all: [Word],
   limit: Int,
   names: [Text],
   from: Int,
   to: Int,
 ) -> Bool {
   0 <= from < to <= run.size and every at in from..=to {
-    (is_in_name(word, run, names, at) or joined.is_in_short_word(run, all, limit, at))
+    (is_in_name(chunk, run, names, at) or joined.is_in_short_word(run, all, limit, at))
       == (from < at < to)
   }
 }
 
-// Returns the cost of a break before each unit, and then at the end. The run is part of `word`, and
-// `columns` has its length up to each of those places.
-pub fn costs(word: [u8], run: [Unit], columns: [Size], limit: Int, names: [Text]) -> List<u16> {
+// Returns the cost of a break before each unit, and then at the end. The run is part of `chunk`,
+// and `columns` has its length up to each of those places.
+pub fn costs(chunk: [u8], run: [Unit], columns: [Size], limit: Int, names: [Text]) -> List<u16> {
   require run.size > 0, columns.size == run.size + 1
   proved require units.are_in_order(run), cheapest.never_falls(columns)
   proved require run.sum(unit => unit.length) > limit
@@ -44,13 +44,13 @@ pub fn costs(word: [u8], run: [Unit], columns: [Size], limit: Int, names: [Text]
 
   // Rule 9: no place gets cheaper, and only one in a name gets dearer.
   claim result.size == usual.size and every at, cost in result {
-    cost == usual[at] or (cost > usual[at] and is_in_name(word, run, names, at))
+    cost == usual[at] or (cost > usual[at] and is_in_name(chunk, run, names, at))
   }
 
   claim joined.favor_short_words(result, run, all, limit)
   claim every from in 0..run.size {
     every to in from..=run.size {
-      if is_stretch(word, run, all, limit, names, from, to)
+      if is_stretch(chunk, run, all, limit, names, from, to)
           and cheapest.fits(columns, limit, from, to) {
         cheapest.is_dear_between(result, from, to)
       }
@@ -60,10 +60,10 @@ pub fn costs(word: [u8], run: [Unit], columns: [Size], limit: Int, names: [Text]
   var scored = joined.costs(run, limit)
 
   // Most runs hold none of the names, and the rest hold few.
-  written = word[run[0].start..run[run.size - 1].end]
+  written = chunk[run[0].start..run[run.size - 1].end]
   present = names.filter(name => not name.is_empty() and written.contains(name))
-  proof absent_names_are_ignored(word, run, names, present)
-  if not present.is_empty() { raise(edit scored, word, run, columns, limit, present) }
+  proof absent_names_are_ignored(chunk, run, names, present)
+  if not present.is_empty() { raise(edit scored, chunk, run, columns, limit, present) }
   scored
 }
 
@@ -72,7 +72,7 @@ pub fn costs(word: [u8], run: [Unit], columns: [Size], limit: Int, names: [Text]
 // first, and so does a word that fits.
 fn raise(
   edit scored: List<u16>,
-  word: [u8],
+  chunk: [u8],
   run: [Unit],
   columns: [Size],
   limit: Int,
@@ -81,11 +81,11 @@ fn raise(
   require run.size > 0, columns.size == run.size + 1, scored.size == columns.size
   proved require units.are_in_order(run), cheapest.never_falls(columns)
   spec usual = old scored
-  claim only_names_are_raised(scored, usual, word, run, names, run.size)
+  claim only_names_are_raised(scored, usual, chunk, run, names, run.size)
   claim every from in 0..run.size {
     every to in from + 1..=run.size {
-      if is_piece(usual, word, run, columns, limit, names, from, to) {
-        are_raised(scored, word, run, names, from, to)
+      if is_piece(usual, chunk, run, columns, limit, names, from, to) {
+        are_raised(scored, chunk, run, names, from, to)
       }
     }
   }
@@ -94,17 +94,24 @@ fn raise(
   // break could end as late as `room_end`, and `ahead` is the first place that's out of its reach.
   var kept_end = 0, room_end = 0, ahead = 1
   for at, unit in run {
-    invariant only_names_are_raised(scored, usual, word, run, names, at)
+    invariant only_names_are_raised(scored, usual, chunk, run, names, at)
     invariant 0 <= kept_end <= run[run.size - 1].end
     invariant kept_end == 0
-      or (at > 0 and is_end_of_name(word, names, run[0].start, run[at - 1].end, kept_end))
+      or (at > 0 and is_end_of_name(chunk, names, run[0].start, run[at - 1].end, kept_end))
     invariant has_room(usual, run, ahead, room_end)
     invariant every from in 0..at {
       every to in from + 1..=run.size {
-        if is_piece(usual, word, run, columns, limit, names, from, to) {
+        if is_piece(usual, chunk, run, columns, limit, names, from, to) {
           to < ahead
-            and all_end_by(word, names, run[from].start, run[at - 1].end, run[to - 1].end, kept_end)
-            and are_raised(scored, word, run, names, from, min(at, to))
+            and all_end_by(
+              chunk,
+              names,
+              run[from].start,
+              run[at - 1].end,
+              run[to - 1].end,
+              kept_end,
+            )
+            and are_raised(scored, chunk, run, names, from, min(at, to))
         }
       }
     }
@@ -123,7 +130,7 @@ fn raise(
       }
     }
 
-    kept_end = max(kept_end, latest_end(word[..room_end], unit, names))
+    kept_end = max(kept_end, latest_end(chunk[..room_end], unit, names))
   }
 }
 

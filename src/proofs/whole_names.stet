@@ -4,17 +4,24 @@
 part of whole_names
 
 // Whether a name that starts between two offsets ends at `end`.
-spec fn is_end_of_name(word: [u8], names: [Text], from: Int, to: Int, end: Int) -> Bool {
+spec fn is_end_of_name(chunk: [u8], names: [Text], from: Int, to: Int, end: Int) -> Bool {
   any name in names {
-    any start in from..to { appears_at(word, name, start) and start + name.size == end }
+    any start in from..to { appears_at(chunk, name, start) and start + name.size == end }
   }
 }
 
 // Whether each name that starts between two offsets, and is over by `room_end`, is over by `end`.
-spec fn all_end_by(word: [u8], names: [Text], from: Int, to: Int, room_end: Int, end: Int) -> Bool {
+spec fn all_end_by(
+  chunk: [u8],
+  names: [Text],
+  from: Int,
+  to: Int,
+  room_end: Int,
+  end: Int,
+) -> Bool {
   every name in names {
     every start in from..to {
-      if name.size > 0 and appears_at(word, name, start) and start + name.size <= room_end {
+      if name.size > 0 and appears_at(chunk, name, start) and start + name.size <= room_end {
         start + name.size <= end
       }
     }
@@ -33,7 +40,7 @@ spec fn has_room(usual: [u16], run: [Unit], ahead: Int, room_end: Int) -> Bool {
 // Whether the piece between two places fits, and neither is in a name or in a word that fits.
 spec fn is_piece(
   usual: [u16],
-  word: [u8],
+  chunk: [u8],
   run: [Unit],
   columns: [Size],
   limit: Int,
@@ -45,14 +52,14 @@ spec fn is_piece(
     and columns[to] - columns[from] <= limit
     and usual[from] != Place.inside_short_word.other
     and usual[to] != Place.inside_short_word.other
-    and not is_in_name(word, run, names, from)
-    and not is_in_name(word, run, names, to)
+    and not is_in_name(chunk, run, names, from)
+    and not is_in_name(chunk, run, names, to)
 }
 
 spec fn only_names_are_raised(
   scored: [u16],
   usual: [u16],
-  word: [u8],
+  chunk: [u8],
   run: [Unit],
   names: [Text],
   done: Int,
@@ -62,33 +69,33 @@ spec fn only_names_are_raised(
       or (at < done
         and cost == Place.inside_name.other
         and usual[at] != Place.inside_short_word.other
-        and is_in_name(word, run, names, at))
+        and is_in_name(chunk, run, names, at))
   }
 }
 
 spec fn are_raised(
   scored: [u16],
-  word: [u8],
+  chunk: [u8],
   run: [Unit],
   names: [Text],
   from: Int,
   to: Int,
 ) -> Bool {
   0 <= from and to <= scored.size and every at in from + 1..to {
-    if is_in_name(word, run, names, at) { scored[at] >= Place.inside_name.other }
+    if is_in_name(chunk, run, names, at) { scored[at] >= Place.inside_name.other }
   }
 }
 
-proof fn absent_names_are_ignored(word: [u8], run: [Unit], names: [Text], present: [Text]) {
-  require run.size > 0 and run[0].start <= run[run.size - 1].end <= word.size
+proof fn absent_names_are_ignored(chunk: [u8], run: [Unit], names: [Text], present: [Text]) {
+  require run.size > 0 and run[0].start <= run[run.size - 1].end <= chunk.size
   require every name in present { names.has(name) }
   require every name in names {
     name.size == 0
-      or not word[run[0].start..run[run.size - 1].end].contains(name)
+      or not chunk[run[0].start..run[run.size - 1].end].contains(name)
       or present.has(name)
   }
 
   claim every at in 0..=run.size {
-    is_in_name(word, run, names, at) == is_in_name(word, run, present, at)
+    is_in_name(chunk, run, names, at) == is_in_name(chunk, run, present, at)
   }
 }

@@ -1,4 +1,4 @@
-test "of all characters, only the breaking spaces end a word" {
+test "of all characters, only the breaking spaces end a chunk" {
   var found = ""
   for code in u32(0)..=0x10ffff {
     if Char.of(code) is some(char) and is_breaking_space(char) { found.push_char(char) }
@@ -10,18 +10,18 @@ test "of all characters, only the breaking spaces end a word" {
       + "\u{2008}\u{2009}\u{200a}\u{200b}\u{2028}\u{2029}\u{205f}\u{3000}"
 }
 
-// Returns the words that have more than `min_size` bytes, with a comma between them.
-fn long_words(text: Str, min_size: Int, marker: Str) -> Text {
+// Returns the chunks that have more than `min_size` bytes, with a comma between them.
+fn long_chunks(text: Str, min_size: Int, marker: Str) -> Text {
   var found = List<Text>(), from = 0
-  while next_longer_than(text, from, min_size, marker) is some(word) {
-    found.push(text[word.start..word.end])
-    from = word.end
+  while next_longer_than(text, from, min_size, marker) is some(chunk) {
+    found.push(text[chunk.start..chunk.end])
+    from = chunk.end
   }
 
   found.join(",")
 }
 
-test long_words {
+test long_chunks {
   "", 1, "|"                       => ""
   "a bc d ef", 1, "|"              => "bc,ef"
   "  abc  de\r\nfgh ", 2, "|"      => "abc,fgh"
