@@ -116,7 +116,7 @@ export fn html_break_offsets(html: Str, limit: Int, marker: Str, names: [Text] =
   // that text is only tested.
   claim if succeeds {
     html_markers.as_shown(marker) is some(acts_as)
-      and page_keeps_rules(shown.of_html(html), limit, acts_as, names, result)
+      and html_keeps_rules(shown.of_html(html), limit, acts_as, names, result)
   }
 
   // Rule 7: a marker is only in text that's shown, or just before a tag. Dividing the HTML is only
@@ -131,14 +131,14 @@ export fn html_break_offsets(html: Str, limit: Int, marker: Str, names: [Text] =
   if marker.is_empty() { fail :empty_marker }
   shown_marker = html_markers.as_shown(marker) else fail :unsafe_html_marker
 
-  page = shown.of_html(html)
-  breaks = text_offsets(page.text, as_shown(page), limit, shown_marker, names)
-  breaks.map(at => page.origins[at])
+  shown_text = shown.of_html(html)
+  breaks = text_offsets(shown_text.text, as_shown(shown_text), limit, shown_marker, names)
+  breaks.map(at => shown_text.origins[at])
 }
 
 const as_written = Reading { form: :written }
 
-fn as_shown(page: ShownText) -> Reading { Reading { form: :shown, ties: page.ties } }
+fn as_shown(shown_text: ShownText) -> Reading { Reading { form: :shown, ties: shown_text.ties } }
 
 // Returns the offsets of a text's markers.
 fn text_offsets(text: Str, reading: Reading, limit: Int, marker: Str, names: [Text]) -> List<Size> {

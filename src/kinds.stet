@@ -6,12 +6,12 @@ import ./units { Unit }
 pub type Kind = web_address | email_address | path | identifier | other
 
 // The quotes, brackets and punctuation that a sentence puts around a token.
-const surroundings = "\"'`()[]\{}<>,.;:!?*¿¡“”„‘’‚«»‹›"
+const outer_punctuation = "\"'`()[]\{}<>,.;:!?*¿¡“”„‘’‚«»‹›"
 
 pub fn of_run(run: [Unit]) -> Kind {
   var start = 0, end = run.size
-  while start < end and is_surrounding(run[start]) { start += 1 }
-  while start < end and is_surrounding(run[end - 1]) { end -= 1 }
+  while start < end and is_outer_punctuation(run[start]) { start += 1 }
+  while start < end and is_outer_punctuation(run[end - 1]) { end -= 1 }
 
   // Escapes are read as what they stand for, since some HTML escapers write "/" as "&#x2F;".
   var token = ""
@@ -31,8 +31,8 @@ pub fn of_run(run: [Unit]) -> Kind {
   if has_several_words(run[start..end]) { :identifier } else { :other }
 }
 
-fn is_surrounding(unit: Unit) -> Bool {
-  unit.is_no_break_space() or surroundings.chars.any(char => char == unit.first)
+fn is_outer_punctuation(unit: Unit) -> Bool {
+  unit.is_no_break_space() or outer_punctuation.chars.any(char => char == unit.first)
 }
 
 fn is_email_address(token: Str) -> Bool {

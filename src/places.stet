@@ -51,7 +51,7 @@ pub fn costs(run: [Unit], kind: Kind) -> List<u16> {
   claim result.size == run.size + 1 and every cost in result { cost <= Place.last_resort.other }
 
   // A break outside these would leave only punctuation on one side of it.
-  (first, last) = outermost_names(run) else (0, run.size)
+  (first, last) = body_of_token(run) else (0, run.size)
 
   facings = quotes.facings_by_pairing(run)
   var scored: List<u16> = [0]
@@ -86,9 +86,9 @@ pub fn role_of(run: [Unit], start: Size, end: Size) -> Role {
 
   var role = Role.word
   for at in start..end {
-    if is_in_name(run, at) { return :word }
+    if is_more_than_punctuation(run, at) { return :word }
 
-    // A word joiner or an escaped space isn't in a name, but isn't punctuation either.
+    // This passes over a word joiner or an escaped space, which has no role.
     if role is not :trailing and unicode.is_punctuation_or_symbol(run[at].first) {
       // Quotes are paired within a word, and the words aren't known yet.
       class = quotes.facing_by_neighbors(run, at) else class_of(run[at].last)
@@ -100,14 +100,15 @@ pub fn role_of(run: [Unit], start: Size, end: Size) -> Role {
 }
 
 // Returns the indexes of the first and the last unit that are more than punctuation.
-fn outermost_names(run: [Unit]) -> (Int, Int)? {
+fn body_of_token(run: [Unit]) -> (Int, Int)? {
   var first = 0, last = run.size - 1
-  while first <= last and not is_in_name(run, first) { first += 1 }
-  while first < last and not is_in_name(run, last) { last -= 1 }
+  while first <= last and not is_more_than_punctuation(run, first) { first += 1 }
+  while first < last and not is_more_than_punctuation(run, last) { last -= 1 }
   if first <= last { (first, last) } else { none }
 }
 
-fn is_in_name(run: [Unit], at: Int) -> Bool {
+// A letter, a digit or a symbol such as an emoji is, and so is the ".." of a path.
+fn is_more_than_punctuation(run: [Unit], at: Int) -> Bool {
   is_content_at(run, at) or is_parent_folder(run, at) or is_parent_folder(run, at - 1)
 }
 

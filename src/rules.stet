@@ -128,34 +128,35 @@ spec fn spares_names(chunk: Str, run: [Unit], limit: Int, names: [Text], chosen:
 }
 
 // Whether the offsets in the HTML stand for breaks that keep the rules in the text that it shows.
-spec fn page_keeps_rules(
-  page: ShownText,
+spec fn html_keeps_rules(
+  shown_text: ShownText,
   limit: Int,
   marker: Str,
   names: [Text],
   offsets: [Size],
 ) -> Bool {
   any breaks: List<Size> {
-    shown_keeps_rules(page, limit, marker, names, breaks)
+    shown_keeps_rules(shown_text, limit, marker, names, breaks)
       and offsets.size == breaks.size
-      and every index, at in breaks { page.origins.get(at) == offsets[index] }
+      and every index, at in breaks { shown_text.origins.get(at) == offsets[index] }
   }
 }
 
 spec fn shown_keeps_rules(
-  page: ShownText,
+  shown_text: ShownText,
   limit: Int,
   marker: Str,
   names: [Text],
   breaks: [Size],
 ) -> Bool {
-  long_chunks = chunks.longer_than(page.text, 0, limit, marker)
-  chunks_keep_rules(page.text, as_shown(page), long_chunks, limit, marker, names, breaks)
+  text = shown_text.text
+  long_chunks = chunks.longer_than(text, 0, limit, marker)
+  chunks_keep_rules(text, as_shown(shown_text), long_chunks, limit, marker, names, breaks)
     and ascend(breaks)
     and every at in breaks {
-      not page.ties.has(at)
-        and not escapes.is_inside(page.text, :shown, at)
-        and any chunk in long_chunks { is_cut_in(page.text, :shown, chunk, at) }
+      not shown_text.ties.has(at)
+        and not escapes.is_inside(text, :shown, at)
+        and any chunk in long_chunks { is_cut_in(text, :shown, chunk, at) }
     }
 }
 

@@ -14,11 +14,11 @@ const spaces =
   "\u{a0} \u{a0} \u{a0} \u{2007} \u{202f} &nbsp; &NonBreakingSpace; &numsp; &#160; &#x202F;"
 
 // These have good places to break inside them.
-const names =
+const bare_words =
   "a I you message. e-mail and/or Montgomery don't maxSize 3.14 (see) € 日本語 ../.. soft\u{ad}ly"
 
 // These have a last resort just before them or just after them.
-const clinging_names = "\u{2060}go on\u{2060} \u{2011}x ಬಸ್ a\u{200d} \u{102c}b"
+const clinging_words = "\u{2060}go on\u{2060} \u{2011}x ಬಸ್ a\u{200d} \u{102c}b"
 
 fn gap(edit rng: random.Rng) -> Text {
   var text = pick(edit rng, spaces)
@@ -26,7 +26,7 @@ fn gap(edit rng: random.Rng) -> Text {
   text
 }
 
-// A name, with any punctuation that stands alone and belongs to it.
+// One of the choices, with any punctuation that stands alone and belongs to it.
 fn word(edit rng: random.Rng, choices: Str) -> Text {
   var text = pick(edit rng, choices)
   while rng.below(6) == 0 {
@@ -47,7 +47,7 @@ test "a word that fits gets no marker, whatever space is beside it" (seed: u64, 
   for index in 0..=rng.below(8) {
     if rng.below(4) == 0 { text.add(gap(edit rng) + " ") }
     if index > 0 or rng.below(2) == 0 { text.add(gap(edit rng)) }
-    next = word(edit rng, "{names} {clinging_names}")
+    next = word(edit rng, "{bare_words} {clinging_words}")
     if fits(next, limit) { short_words.push((text.size, text.size + next.size)) }
     text.add(next)
   }
@@ -60,8 +60,8 @@ test "a word that fits gets no marker, whatever space is beside it" (seed: u64, 
 
 test "words that fit with their spaces are only broken after those" (seed: u64) {
   var rng = random.new(seed), pieces = List<Text>()
-  for _ in 0..=rng.below(8) { pieces.push(word(edit rng, names) + gap(edit rng)) }
-  pieces.push(word(edit rng, names))
+  for _ in 0..=rng.below(8) { pieces.push(word(edit rng, bare_words) + gap(edit rng)) }
+  pieces.push(word(edit rng, bare_words))
   expect_whole(pieces)
 }
 
@@ -76,7 +76,8 @@ fn cost_alone(token: Str, offsets: [Int]) -> Int {
 
 test "a long word is split as cheaply among other words as it is alone" (seed: u64, limit: Limit) {
   var rng = random.new(seed)
-  tokens = "{names} https://example.com/a-b?c=d ann.lee@mail.example.com /usr/my_files/ a.b_c-d"
+  tokens =
+    "{bare_words} https://example.com/a-b?c=d ann.lee@mail.example.com /usr/my_files/ a.b_c-d"
   before = word(edit rng, tokens) + gap(edit rng)
   token = word(edit rng, tokens)
   after = gap(edit rng) + word(edit rng, tokens)
