@@ -28,9 +28,9 @@ pub spec fn is_in_short_word(run: [Unit], all: [Word], limit: Int, at: Int) -> B
 pub spec fn single_out_short_words(costs: [u16], run: [Unit], all: [Word], limit: Int) -> Bool {
   costs.size == run.size + 1 and every at, cost in costs {
     if is_in_short_word(run, all, limit, at) {
-      cost == Place.inside_short_word.other
+      cost == Place.inside_short_word.fixed_cost()
     } else {
-      cost <= Place.last_resort.other
+      cost <= Place.last_resort.fixed_cost()
     }
   }
 }
@@ -47,7 +47,7 @@ pub fn costs(run: [Unit], limit: Int) -> List<u16> {
   if all == [Word { start: 0, end: run.size }] { return places.costs(run, kinds.of_run(run)) }
 
   // Only the places in a word and beside the spaces between two words are any better than this.
-  var scored = List.filled(run.size + 1, Place.last_resort.other)
+  var scored = List.filled(run.size + 1, Place.last_resort.fixed_cost())
   scored[0] = 0
   scored[run.size] = 0
 
@@ -56,10 +56,12 @@ pub fn costs(run: [Unit], limit: Int) -> List<u16> {
     invariant single_out_short_words(scored, run, all[..index], limit)
 
     if index > 0 {
-      scored[word.start] = places.beside_spaces(run, word.start).other
+      scored[word.start] = places.beside_spaces(run, word.start).fixed_cost()
     }
 
-    if index + 1 < all.size { scored[word.end] = places.beside_spaces(run, word.end).other }
+    if index + 1 < all.size {
+      scored[word.end] = places.beside_spaces(run, word.end).fixed_cost()
+    }
 
     inside = costs_inside(run[word.start..word.end], limit)
     for at in word.start + 1..word.end { scored[at] = inside[at - word.start] }
@@ -71,7 +73,7 @@ pub fn costs(run: [Unit], limit: Int) -> List<u16> {
 // A word that has to be split is scored as if it stood alone, as its own kind of token.
 fn costs_inside(word: [Unit], limit: Int) -> List<u16> {
   if word.sum(unit => unit.length) <= limit {
-    List.filled(word.size + 1, Place.inside_short_word.other)
+    List.filled(word.size + 1, Place.inside_short_word.fixed_cost())
   } else {
     places.costs(word, kinds.of_run(word))
   }

@@ -20,16 +20,20 @@ pub type Reader {
   pub readonly end: Int = 0,
   surroundings: Surroundings,
 }
+  claim @end <= @base + @tokenizer.position
 
 pub fn Reader.new(source: Str) -> Reader {
   Reader { source, tokenizer: html.tokenizer(source), surroundings: Surroundings(source) }
 }
 
 pub inline fn Reader.next(edit self) -> Token? {
+  claim old @end <= @from <= @end
+
   // The tokenizer starts after any byte order mark.
   @from = @base + @tokenizer.position
   token = @tokenizer.next()
   @end = @base + @tokenizer.position
+  if @end < @from { panic("the tokenizer only moves forward") }
 
   match token {
     some(:start(tag)) => @enter(tag)
@@ -61,6 +65,8 @@ inline fn Reader.enter(edit self, tag: Tag) {
 
 // A tokenizer can't be moved, so this starts a new one.
 fn Reader.skip_to(edit self, offset: Size) {
+  proved require offset >= @end
+
   @tokenizer = html.tokenizer(@source[offset..])
   @base = offset
 }

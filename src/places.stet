@@ -45,10 +45,21 @@ fn Place.cost(self, kind: Kind) -> u16 {
   }
 }
 
+// Returns the cost of a place that costs the same in every kind of token.
+pub fn Place.fixed_cost(self) -> u16 {
+  proved require every kind: Kind { @cost(kind) == @other }
+
+  @other
+}
+
+// Whether a break at this cost might be taken. One that's dearer than a last resort never is.
+pub fn is_affordable(cost: u16) -> Bool { cost <= Place.last_resort.fixed_cost() }
+
 // Returns the cost of a break before each unit, and then at the end. The two ends cost nothing.
 pub fn costs(run: [Unit], kind: Kind) -> List<u16> {
   require run.size > 0
-  claim result.size == run.size + 1 and every cost in result { cost <= Place.last_resort.other }
+  claim result.size == run.size + 1
+    and every cost in result { cost <= Place.last_resort.fixed_cost() }
 
   // A break outside these would leave only punctuation on one side of it.
   (first, last) = body_of_token(run) else (0, run.size)
@@ -68,6 +79,7 @@ pub fn costs(run: [Unit], kind: Kind) -> List<u16> {
 // Returns the place at `at`, which has a word on one side and the spaces between two on the other.
 pub fn beside_spaces(run: [Unit], at: Int) -> Place {
   require 0 < at < run.size
+  claim result is :after_spaces | :before_spaces | :last_resort
 
   (left, right) = (run[at - 1], run[at])
   is_after = left.is_no_break_space()

@@ -98,7 +98,8 @@ fn raise(
     invariant 0 <= kept_end <= run[run.size - 1].end
     invariant kept_end == 0
       or (at > 0 and is_end_of_name(chunk, names, run[0].start, run[at - 1].end, kept_end))
-    invariant has_room(usual, run, ahead, room_end)
+    invariant has_room(usual, run, ahead, room_end) and kept_end <= room_end
+    invariant every later in ahead..scored.size { scored[later] == usual[later] }
     invariant every from in 0..at {
       every to in from + 1..=run.size {
         if is_piece(usual, chunk, run, columns, limit, names, from, to) {
@@ -117,15 +118,15 @@ fn raise(
     }
 
     spec ahead_before = ahead
-    if scored[at] == Place.inside_short_word.other {
-      // This is already dearer than a name.
-    } else if unit.start < kept_end {
-      scored[at] = Place.inside_name.other
-    } else {
+    if unit.start < kept_end {
+      // A place in a word that fits is already dearer than a name, and stays so.
+      scored[at] = max(scored[at], Place.inside_name.fixed_cost())
+    } else if places.is_affordable(scored[at]) {
       while ahead <= run.size and columns[ahead] - columns[at] <= limit {
         invariant ahead >= ahead_before and has_room(usual, run, ahead, room_end)
+        invariant kept_end <= room_end
 
-        if scored[ahead] != Place.inside_short_word.other { room_end = run[ahead - 1].end }
+        if places.is_affordable(scored[ahead]) { room_end = run[ahead - 1].end }
         ahead += 1
       }
     }

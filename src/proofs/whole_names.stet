@@ -28,16 +28,16 @@ spec fn all_end_by(
   }
 }
 
-// Whether `room_end` is the offset of the last place before `ahead` that isn't in a word that fits.
+// Whether `room_end` is the offset of the last affordable place before `ahead`.
 spec fn has_room(usual: [u16], run: [Unit], ahead: Int, room_end: Int) -> Bool {
   1 <= ahead <= usual.size == run.size + 1
     and 0 <= room_end <= (if ahead == 1 { 0 } else { run[ahead - 2].end })
     and every at in 1..ahead {
-      usual[at] == Place.inside_short_word.other or run[at - 1].end <= room_end
+      if places.is_affordable(usual[at]) { run[at - 1].end <= room_end }
     }
 }
 
-// Whether the piece between two places fits, and neither is in a name or in a word that fits.
+// Whether the piece between two places fits, and both are affordable and outside any name.
 spec fn is_piece(
   usual: [u16],
   chunk: [u8],
@@ -50,8 +50,8 @@ spec fn is_piece(
 ) -> Bool {
   0 <= from < to < usual.size == columns.size
     and columns[to] - columns[from] <= limit
-    and usual[from] != Place.inside_short_word.other
-    and usual[to] != Place.inside_short_word.other
+    and places.is_affordable(usual[from])
+    and places.is_affordable(usual[to])
     and not is_in_name(chunk, run, names, from)
     and not is_in_name(chunk, run, names, to)
 }
@@ -67,8 +67,8 @@ spec fn only_names_are_raised(
   scored.size == usual.size and every at, cost in scored {
     cost == usual[at]
       or (at < done
-        and cost == Place.inside_name.other
-        and usual[at] != Place.inside_short_word.other
+        and cost == Place.inside_name.fixed_cost()
+        and cost > usual[at]
         and is_in_name(chunk, run, names, at))
   }
 }
@@ -82,7 +82,7 @@ spec fn are_raised(
   to: Int,
 ) -> Bool {
   0 <= from and to <= scored.size and every at in from + 1..to {
-    if is_in_name(chunk, run, names, at) { scored[at] >= Place.inside_name.other }
+    if is_in_name(chunk, run, names, at) { scored[at] >= Place.inside_name.fixed_cost() }
   }
 }
 
