@@ -28,6 +28,13 @@ pub fn Unit.is_no_break_space(self) -> Bool {
   chunks.is_no_break_space(@first) or chunks.is_no_break_space(@ending)
 }
 
+// Takes in the unit that follows. This one still reads as it did, as a letter does with an accent.
+fn Unit.extend(edit self, next: Unit) {
+  @end = next.end
+  @length += next.length
+  @ending = next.ending
+}
+
 // Whether a unit has some bytes, and no more visible characters than bytes.
 pub spec fn is_sound(unit: Unit) -> Bool {
   unit.start < unit.end and unit.length <= unit.end - unit.start
@@ -98,10 +105,11 @@ pub fn join_at(
 
     if at > 0 and ties.has(base + unit.start) {
       edit previous = joined[joined.size - 1]
-      previous.end = unit.end
-      previous.length += unit.length
+      previous.extend(unit)
+
+      // Unlike an accent, this is a letter of its own, such as the "j" of "&fjlig;", so the unit
+      // now reads as that from the right.
       previous.last = unit.last
-      previous.ending = unit.ending
     } else {
       joined.push(unit)
     }
@@ -241,10 +249,7 @@ fn join_as_decoded(chunk: Str, units: [Unit]) -> List<Unit> {
     if boundary == decoded_starts[at] {
       joined.push(unit)
     } else {
-      edit previous = joined[joined.size - 1]
-      previous.end = unit.end
-      previous.length += unit.length
-      previous.ending = unit.ending
+      joined[joined.size - 1].extend(unit)
     }
   }
 
