@@ -1,29 +1,28 @@
-// Marks the text again, where it's given with a "|" at each expected break.
-fn remarked(expected: Str, limit: Int) -> Text { mark(expected.replace("|", ""), limit, "|") }
+import ./tests/samples { expect_marked }
 
 test "each kind of token breaks where it reads best" {
   (expected, limit) = each(
-    ("https://example.com/|docs/guide/intro.html", 24),
-    ("https://example.com/search|?query=cats&page=2", 28),
-    ("https://downloads|.example.com/|latest", 18),
-    ("(https://example.com/|a-long-name).", 24),
-    ("ann.lee|@mail.example.com", 18),
-    ("ann-marie|@my-mail.com", 18),
-    ("ann@my-mail|.example.com", 18),
-    ("/usr/local/|share/fonts", 12),
-    ("photos/summer_|trip_2026.jpeg", 16),
-    (`C:\Users\ann\|Documents`, 16),
-    ("Abstract|Singleton|ProxyFactory|Bean", 12),
-    ("parseXML|HttpRequest", 11),
-    ("MAX_RETRY_|COUNT", 12),
-    ("std::chrono::|steady_clock", 20),
-    ("java.util|.concurrent|.HashMap", 16),
-    ("red,green,|blue", 12),
-    ("Donaudampf|schifffah|rt", 10),
-    ("这是一个|句子。", 6),
+    ("https://example.com/·docs/guide/intro.html", 24),
+    ("https://example.com/search·?query=cats&page=2", 28),
+    ("https://downloads·.example.com/·latest", 18),
+    ("(https://example.com/·a-long-name).", 24),
+    ("ann.lee·@mail.example.com", 18),
+    ("ann-marie·@my-mail.com", 18),
+    ("ann@my-mail·.example.com", 18),
+    ("/usr/local/·share/fonts", 12),
+    ("photos/summer_·trip_2026.jpeg", 16),
+    (`C:\Users\ann\·Documents`, 16),
+    ("Abstract·Singleton·ProxyFactory·Bean", 12),
+    ("parseXML·HttpRequest", 11),
+    ("MAX_RETRY_·COUNT", 12),
+    ("std::chrono::·steady_clock", 20),
+    ("java.util·.concurrent·.HashMap", 16),
+    ("red,green,·blue", 12),
+    ("Donaudampf·schifffah·rt", 10),
+    ("这是一个·句子。", 6),
   )
 
-  expect remarked(expected, limit) == expected
+  expect_marked(expected, limit)
 }
 
 test "the kind of token decides between the same two places" {
@@ -33,26 +32,26 @@ test "the kind of token decides between the same two places" {
 
 test "a relative path breaks after its slashes, as any other does" {
   (expected, limit) = each(
-    ("../../../../|components/Button", 20),
-    ("../../../../|../src/a", 13),
-    (`..\..\..\|packages\|Newtonsoft`, 12),
-    ("packages/../|../../..", 12),
+    ("../../../../·components/Button", 20),
+    ("../../../../·../src/a", 13),
+    (`..\..\..\·packages\·Newtonsoft`, 12),
+    ("packages/../·../../..", 12),
   )
 
-  expect remarked(expected, limit) == expected
+  expect_marked(expected, limit)
 }
 
 test "a quote stays with what it quotes" {
   (expected, limit) = each(
-    ("'/usr/|local/'", 12),
-    ("‘/usr/|local/’", 12),
-    ("`/usr/|local/`", 12),
-    ("&#39;/usr/|local/&#39;", 20),
-    ("'https://example.com/|docs/'.", 26),
-    (`join("red",|"green")`, 12),
+    ("'/usr/·local/'", 12),
+    ("‘/usr/·local/’", 12),
+    ("`/usr/·local/`", 12),
+    ("&#39;/usr/·local/&#39;", 20),
+    ("'https://example.com/·docs/'.", 26),
+    (`join("red",·"green")`, 12),
   )
 
-  expect remarked(expected, limit) == expected
+  expect_marked(expected, limit)
 }
 
 test "a word that fits is untouched" {
@@ -100,7 +99,7 @@ test "only a single unit can be longer than the limit" {
 }
 
 test "a letter is scored as itself, and not as an accent that's written after it" {
-  expect remarked("cafe&#x301;|Name", 14) == "cafe&#x301;|Name"
+  expect_marked("cafe&#x301;·Name", 14)
 }
 
 test "a percent-encoded character stays whole if it fits" {
@@ -109,78 +108,76 @@ test "a percent-encoded character stays whole if it fits" {
 }
 
 test "an escaped line break or tab is a better place than the middle of a word" {
-  expected = each("firstline%0A|secondline", "firstline&#10;|secondline", "firstline%09|secondline")
-  expect remarked(expected, 16) == expected
+  expected = each("firstline%0A·secondline", "firstline&#10;·secondline", "firstline%09·secondline")
+  expect_marked(expected, 16)
 }
 
 test "an escape that continues no character can start a piece" {
   (expected, limit) =
-    each(("https://example.com/|%A9copyright", 20), (`C:\Windows\|%ACCOUNT%\|bin`, 12))
+    each(("https://example.com/·%A9copyright", 20), (`C:\Windows\·%ACCOUNT%\·bin`, 12))
 
-  expect remarked(expected, limit) == expected
+  expect_marked(expected, limit)
 }
 
 test "a no-break space that isn't between two words is only broken at as a last resort" {
-  (written, limit) = each(
-    ("mer|ci␣!", 5),
-    ("«␣mer|ci", 5),
-    ("a␣|!", 2),
-    ("␣␣abc|defgh|ijk", 5),
-    ("abcde|fgh|ij␣", 5),
-    ("ab|␣␣␣|cd", 4),
+  (expected, limit) = each(
+    ("mer·ci␣!", 5),
+    ("«␣mer·ci", 5),
+    ("a␣·!", 2),
+    ("␣␣abc·defgh·ijk", 5),
+    ("abcde·fgh·ij␣", 5),
+    ("ab·␣␣␣·cd", 4),
   )
 
-  expected = written.replace("␣", "\u{a0}")
-  expect remarked(expected, limit) == expected
+  expect_marked(expected, limit)
 }
 
 test "what only looks like a no-break space doesn't part two words" {
   (expected, limit) = each(
-    ("ab|cd\u{2060}ef|gh", 5),
-    ("ab|cd\u{2011}ef|gh", 5),
-    ("abcd%C2%A0e|fgh", 11),
-    ("abcd|&nbspefgh", 9),
+    ("ab·cd\u{2060}ef·gh", 5),
+    ("ab·cd\u{2011}ef·gh", 5),
+    ("abcd%C2%A0e·fgh", 11),
+    ("abcd·&nbspefgh", 9),
   )
 
-  expect remarked(expected, limit) == expected
+  expect_marked(expected, limit)
 }
 
 test "words that no-break spaces join are broken between, and not inside" {
-  (written, limit) = each(
-    ("Thank␣you␣for␣your␣|message.␣We␣will␣|write", 20),
+  (expected, limit) = each(
+    ("Thank␣you␣for␣your␣·message.␣We␣will␣·write", 20),
     ("Thank␣you␣for␣your␣message.␣We␣will␣write", 41),
-    ("http&nbsp;|and&nbsp;ftp", 14),
-    ("complete|&nbsp;it", 10),
-    ("Merci␣|beaucoup␣!␣Au␣|revoir", 15),
-    ("«␣oui␣»␣|dit␣Anne", 9),
-    ("the␣|e-mail␣|came", 9),
-    ("␣␣|Montgomery", 10),
-    ("Montgomery|␣", 10),
-    ("abcd␣|efgh", 5),
-    ("a␣|b", 2),
-    ("—␣|Montgomery|␣(", 10),
-    ("ab\u{6dd}␣|cdef", 5),
-    ("mail␣ann.lee|@mail.example.com␣|now", 18),
-    ("see␣|/usr/|local/", 6),
+    ("http&nbsp;·and&nbsp;ftp", 14),
+    ("complete·&nbsp;it", 10),
+    ("Merci␣·beaucoup␣!␣Au␣·revoir", 15),
+    ("«␣oui␣»␣·dit␣Anne", 9),
+    ("the␣·e-mail␣·came", 9),
+    ("␣␣·Montgomery", 10),
+    ("Montgomery·␣", 10),
+    ("abcd␣·efgh", 5),
+    ("a␣·b", 2),
+    ("—␣·Montgomery·␣(", 10),
+    ("ab\u{6dd}␣·cdef", 5),
+    ("mail␣ann.lee·@mail.example.com␣·now", 18),
+    ("see␣·/usr/·local/", 6),
   )
 
-  expected = written.replace("␣", "\u{a0}")
-  expect remarked(expected, limit) == expected
+  expect_marked(expected, limit)
 }
 
 test "a long word breaks after its author's soft hyphens" {
   (written, limit) =
-    each(("Donau¬dampf¬schiff¬|fahrts¬gesell¬schaft", 20), ("Donau&shy;dampf&shy;|schiff", 22))
+    each(("Donau¬dampf¬schiff¬·fahrts¬gesell¬schaft", 20), ("Donau&shy;dampf&shy;·schiff", 22))
 
   expected = written.replace("¬", "\u{ad}")
-  expect remarked(expected, limit) == expected
+  expect_marked(expected, limit)
 }
 
 test "what a reader sees as one letter stays whole if it fits" {
   (expected, limit) =
-    each(("ಅಂತರರಾ|ಷ್ಟ್ರೀಯ", 6), ("မင်္ဂလာ|ပါကမ္ဘာ", 5), ("ප්\u{200d}රජාතන්|ත්\u{200d}රවාදී", 6), ("ನ್|ನ", 1))
+    each(("ಅಂತರರಾ·ಷ್ಟ್ರೀಯ", 6), ("မင်္ဂလာ·ပါကမ္ဘာ", 5), ("ප්\u{200d}රජාතන්·ත්\u{200d}රවාදී", 6), ("ನ್·ನ", 1))
 
-  expect remarked(expected, limit) == expected
+  expect_marked(expected, limit)
 }
 
 test "the marker is the caller's" {

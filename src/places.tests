@@ -1,3 +1,4 @@
+import /tests/samples { with_no_break_spaces }
 import ./units
 
 // Returns the token's units, and the position of the "|" in them.
@@ -75,7 +76,7 @@ test "a conjunct is only parted as a last resort" {
 }
 
 fn place_beside_spaces(marked: Str) -> Place {
-  (run, at) = parse(marked.replace("␣", "\u{a0}"))
+  (run, at) = parse(with_no_break_spaces(marked))
   beside_spaces(run, at)
 }
 

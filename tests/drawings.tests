@@ -4,6 +4,7 @@ import breakpoints { mark_html }
 import random
 import ./browser { Dialect, harmless_markers }
 import ./helpers { pick }
+import ./samples { expect_marked_html }
 
 test "a page that's badly nested around a drawing comes back unchanged" {
   source = each(
@@ -14,7 +15,7 @@ test "a page that's badly nested around a drawing comes back unchanged" {
     "<math><mtext><div></math></div></mtext><mi>/usr/local/share</mi></math>",
   )
 
-  expect mark_html(source, 12, "<wbr>") == source
+  expect_marked_html(source, 12)
 }
 
 test "what's open around a drawing can't put a marker in it, or in a script or a style" {
@@ -37,7 +38,7 @@ test "what's open around a drawing can't put a marker in it, or in a script or a
   )
 
   source = "{opening}/usr/local/share/fonts"
-  expect mark_html(source, 12, "<wbr>") == source
+  expect_marked_html(source, 12)
 }
 
 test "the text after a drawing that leaves out end tags is marked" {
@@ -50,8 +51,7 @@ test "the text after a drawing that leaves out end tags is marked" {
     "<math><mtext><ul><li>a<li>b</ul></mtext></math>",
   )
 
-  expect mark_html("{drawing}<p>/usr/local/share/fonts</p>", 12, "<wbr>")
-    == "{drawing}<p>/usr/local/<wbr>share/fonts</p>"
+  expect_marked_html("{drawing}<p>/usr/local/·share/fonts</p>", 12)
 }
 
 test "marking stops only where a browser might read a drawing or a select differently" {
@@ -64,12 +64,11 @@ test "marking stops only where a browser might read a drawing or a select differ
     "<select><style>a<b</style></select>/usr/local/share/fonts",
   )
 
-  expect mark_html(expected.replace("·", ""), 12, "<wbr>") == expected.replace("·", "<wbr>")
+  expect_marked_html(expected, 12)
 }
 
 test "after a tag that breaks out of a drawing, the text is left alone until its end tag" {
-  expect mark_html("<svg><p>/usr/local/share/fonts</svg>/usr/local/share/fonts", 12, "<wbr>")
-    == "<svg><p>/usr/local/share/fonts</svg>/usr/local/<wbr>share/fonts"
+  expect_marked_html("<svg><p>/usr/local/share/fonts</svg>/usr/local/·share/fonts", 12)
 }
 
 // Each of these has a rule of its own in a browser, or stands for others that share one.

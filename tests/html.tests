@@ -1,23 +1,21 @@
-// Marks samples of HTML. Each is given with a "·" at every expected break.
+// Marks samples of HTML.
 
 import breakpoints { Problem, html_break_offsets, mark_html }
-
-fn check(expected: Str, limit: Int, marker: Str = "<wbr>") {
-  marked = expected.replace("·", marker)
-  expect mark_html(expected.replace("·", ""), limit, marker) == marked
-  expect mark_html(marked, limit, marker) == marked
-}
+import ./samples { expect_marked_html }
 
 test "a link's text is marked, and its address isn't" {
   tag = `<a title="a>b" href="https://example.com/docs/guide/intro.html">`
-  check("<p>See {tag}https://example.com/·docs/guide/intro.html</a></p>", 24)
+  expect_marked_html("<p>See {tag}https://example.com/·docs/guide/intro.html</a></p>", 24)
 }
 
 test "a run goes on across tags that take no room" {
   expected = "<b>Abstract</b>·<i>Singleton</i>·Proxy<!-- note -->Factory·Bean"
-  check(expected, 12)
+  expect_marked_html(expected, 12)
   expect html_break_offsets(expected.replace("·", ""), 12, "<wbr>") == [15, 31, 56]
-  check("/usr/<my-tag>local</my-tag>/·<script>a_long_name_in_a_script()</script>share/fonts", 12)
+  expect_marked_html(
+    "/usr/<my-tag>local</my-tag>/·<script>a_long_name_in_a_script()</script>share/fonts",
+    12,
+  )
 }
 
 test "a run is measured as it's shown" {
@@ -35,19 +33,22 @@ test "a run is measured as it's shown" {
     ("", 1),
   )
 
-  check(expected, limit)
+  expect_marked_html(expected, limit)
 }
 
 test "some elements are left alone" {
   path = "/usr/local/share"
   left_alone =
     "<pre><code>{path}</code></pre><textarea>{path}</textarea><svg><text>{path}</text></svg>"
-  check("{left_alone}<code>/usr/local/·share</code>", 12)
+  expect_marked_html("{left_alone}<code>/usr/local/·share</code>", 12)
 }
 
 test "a whole page is marked in its body" {
   head = "<!DOCTYPE html><html><head><title>/usr/local/share</title><meta charset=utf-8></head>"
-  check("{head}<body><table><tr><td>Montgomery<td>/usr/local/·share</table></body></html>", 12)
+  expect_marked_html(
+    "{head}<body><table><tr><td>Montgomery<td>/usr/local/·share</table></body></html>",
+    12,
+  )
 }
 
 test "a unit that's shown stays whole, however it's spelled or tagged" {
@@ -58,7 +59,7 @@ test "a unit that's shown stays whole, however it's spelled or tagged" {
     "👩<b>&zwj;</b>👧·&nvlt;·&reg·i",
   )
 
-  check(expected, 1)
+  expect_marked_html(expected, 1)
 }
 
 test "an entity that shows two letters counts as two, and isn't split" {
@@ -71,21 +72,23 @@ test "an entity that shows two letters counts as two, and isn't split" {
     ("a&ThickSpace;b", 1),
   )
 
-  check(expected, limit)
+  expect_marked_html(expected, limit)
 }
 
-test "an entity that shows two letters is scored by the last of them" { check("&fjlig;·ab", 3) }
+test "an entity that shows two letters is scored by the last of them" {
+  expect_marked_html("&fjlig;·ab", 3)
+}
 
 test "bad HTML is marked as a browser reads it" {
-  check(`x<3/usr/local/·share <a href="/usr/local/share`, 14)
-  check("a·<·<b>&·#·<·3·<·/", 1, each("<wbr>", "&#173;"))
-  check("a·b<!-- cd", 1)
+  expect_marked_html(`x<3/usr/local/·share <a href="/usr/local/share`, 14)
+  expect_marked_html("a·<·<b>&·#·<·3·<·/", 1, each("<wbr>", "&#173;"))
+  expect_marked_html("a·b<!-- cd", 1)
 }
 
 test "what's shown isn't read as HTML again" {
-  check("a·&lt;·w·b·r·&gt;·b", 1)
-  check("ab&amp;#32;·cd", 7)
-  check("ab&amp;shy;·cd", 7, "&shy;")
+  expect_marked_html("a·&lt;·w·b·r·&gt;·b", 1)
+  expect_marked_html("ab&amp;#32;·cd", 7)
+  expect_marked_html("ab&amp;shy;·cd", 7, "&shy;")
 }
 
 test "what only looks like an entity on screen is ordinary text" {
@@ -99,13 +102,13 @@ test "what only looks like an entity on screen is ordinary text" {
     ("ab/·c&amp;nbsp;d", 9),
   )
 
-  check(expected, limit)
+  expect_marked_html(expected, limit)
 }
 
 test "a soft hyphen counts as a break if the marker is one" {
   soft = each("&#173;", "&shy;", "&shy", "&#xAD;", "\u{ad}")
-  check("Donaudampf{soft}·schifffahrt", 12, each("<wbr>", "&#8203;"))
-  check("Donaudampf{soft}schifffahrt", 12, each("&shy;", "\u{ad}"))
+  expect_marked_html("Donaudampf{soft}·schifffahrt", 12, each("<wbr>", "&#8203;"))
+  expect_marked_html("Donaudampf{soft}schifffahrt", 12, each("&shy;", "\u{ad}"))
 }
 
 test "a marker that can't change the page is accepted" {
@@ -124,7 +127,7 @@ test "a marker that can't change the page is accepted" {
     "&#xad;",
   )
 
-  check("ab/·cd", 3, marker)
+  expect_marked_html("ab/·cd", 3, marker)
 }
 
 test "any other marker is refused" {
@@ -171,7 +174,9 @@ test "blocks, list items, parts of tables, boxes and form controls end a run" {
     input select textarea option optgroup meter progress
     """
 
-  for name in names.words() { check("a<{name}></{name}>b</{name.upper_ascii()}>c", 1) }
+  for name in names.words() {
+    expect_marked_html("a<{name}></{name}>b</{name.upper_ascii()}>c", 1)
+  }
 }
 
 test "no other element does" {
@@ -180,5 +185,5 @@ test "no other element does" {
     link meta source script style title template datalist noscript noembed noframes h7 my-div
     """
 
-  for name in names.words() { check("a·<{name}></{name}>b</{name}>·c", 1) }
+  for name in names.words() { expect_marked_html("a·<{name}></{name}>b</{name}>·c", 1) }
 }

@@ -1,20 +1,9 @@
 // Marks tokens with quotes in them.
 
-import breakpoints { break_offsets, mark, mark_html }
+import breakpoints { break_offsets }
 import random
 import ./helpers { Limit, pick }
-
-// The text is given with a "·" at every expected break.
-fn check(written: Str, limit: Int) {
-  expected = written.replace("␣", "\u{a0}").replace("·", "<wbr>")
-  text = expected.replace("<wbr>", "")
-  expect mark(text, limit, "<wbr>") == expected
-  expect mark_html(text, limit, "<wbr>") == expected
-}
-
-fn check_html(written: Str, limit: Int) {
-  expect mark_html(written.replace("·", ""), limit, "<wbr>") == written.replace("·", "<wbr>")
-}
+import ./samples { expect_marked_by_both, expect_marked_html }
 
 test "a closing quote is followed by a break, and an apostrophe isn't" {
   (expected, limit) = each(
@@ -29,7 +18,7 @@ test "a closing quote is followed by a break, and an apostrophe isn't" {
     ("«␣oui␣»␣·et␣·«␣non␣»", 8),
   )
 
-  check(expected, limit)
+  expect_marked_by_both(expected, limit)
 }
 
 test "a straight quote stays with what it holds, even if that starts with a dot" {
@@ -42,8 +31,8 @@ test "a straight quote stays with what it holds, even if that starts with a dot"
     (`src=·"../·images·/logo·.png"`, 6),
   )
 
-  check(expected, limit)
-  check_html("<code>filename.endswith·(&quot;.json&quot;)</code>", 20)
+  expect_marked_by_both(expected, limit)
+  expect_marked_html("<code>filename.endswith·(&quot;.json&quot;)</code>", 20)
 }
 
 test "so do the quotes of other languages, and Spanish opening marks" {
@@ -58,8 +47,8 @@ test "so do the quotes of other languages, and Spanish opening marks" {
     ("¡Hola!·¡Bienvenido!", 12),
   )
 
-  check(expected, limit)
-  check_html("<b>&bdquo;Speichern&ldquo;</b>·-Schaltfläche", 16)
+  expect_marked_by_both(expected, limit)
+  expect_marked_html("<b>&bdquo;Speichern&ldquo;</b>·-Schaltfläche", 16)
 }
 
 test "a quotation with a space in it keeps its quotes too" {
@@ -77,7 +66,7 @@ test "a quotation with a space in it keeps its quotes too" {
     ("请你输入·“-r -f”", 5),
   )
 
-  check(expected, limit)
+  expect_marked_by_both(expected, limit)
 }
 
 test "quotes pair up inside others, and after an arrow" {
@@ -89,7 +78,7 @@ test "quotes pair up inside others, and after an arrow" {
     (`12"·x18"`, 5),
   )
 
-  check(expected, limit)
+  expect_marked_by_both(expected, limit)
 }
 
 test "a mark with no partner stays with the word before it" {
@@ -100,15 +89,15 @@ test "a mark with no partner stays with the word before it" {
     ("¡¿Qué?!·¡Nada!", 8),
   )
 
-  check(expected, limit)
+  expect_marked_by_both(expected, limit)
 }
 
 test "a curly quote that stands alone keeps its usual direction" {
-  check(each("ja␣·“␣nein", "ja␣»␣·nein"), 6)
+  expect_marked_by_both(each("ja␣·“␣nein", "ja␣»␣·nein"), 6)
 }
 
 test "an elision and a spaced quote after an apostrophe are guessed wrong" {
-  check(each("’90s/’·80s", "l’«␣·Europe␣»"), 8)
+  expect_marked_by_both(each("’90s/’·80s", "l’«␣·Europe␣»"), 8)
 }
 
 const styles = "\"\" '' `` “” ‘’ «» ‹› „“ „” ‚‘ »« ›‹ ”” ’’ »»"
