@@ -41,19 +41,6 @@ test "a relative path breaks after its slashes, as any other does" {
   expect_marked(expected, limit)
 }
 
-test "a quote stays with what it quotes" {
-  (expected, limit) = each(
-    ("'/usr/·local/'", 12),
-    ("‘/usr/·local/’", 12),
-    ("`/usr/·local/`", 12),
-    ("&#39;/usr/·local/&#39;", 20),
-    ("'https://example.com/·docs/'.", 26),
-    (`join("red",·"green")`, 12),
-  )
-
-  expect_marked(expected, limit)
-}
-
 test "a word that fits is untouched" {
   text = each(
     "",
@@ -74,7 +61,7 @@ test "a breaking space ends a run" {
   expect mark("abc{space}de/fg", 3, "|") == "abc{space}de/|fg"
 }
 
-test "nothing else ends a run, even if it looks like a space or a break" {
+test "what only looks like a breaking space or a marker doesn't end a run" {
   filler = each(
     "\u{a0}",
     "\u{2007}",

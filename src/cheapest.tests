@@ -12,7 +12,7 @@ data Step { length: Int, cost: u16 } where 1 <= length <= 4 and cost <= 5
 type Steps = List<Step> where 1 <= it.size <= 9
 type SmallLimit = Int where 1 <= it <= 12
 
-test "it agrees with trying every set of breaks" (steps: Steps, limit: SmallLimit) {
+test "the chosen breaks agree with trying every set of them" (steps: Steps, limit: SmallLimit) {
   var columns: List<Size> = [0], costs: List<u16> = [0]
   for at, step in steps {
     columns.push(columns[at] + step.length)

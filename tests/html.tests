@@ -130,7 +130,7 @@ test "a marker that can't change the page is accepted" {
   expect_marked_html("ab/·cd", 3, marker)
 }
 
-test "any other marker is refused" {
+test "a marker that isn't one of the accepted ones is refused in HTML" {
   marker = each(
     "<b>",
     "|",
@@ -179,7 +179,7 @@ test "blocks, list items, parts of tables, boxes and form controls end a run" {
   }
 }
 
-test "no other element does" {
+test "inline, hidden and unknown elements don't end a run" {
   names = """
     a abbr b code em font i kbd label mark output picture q rt ruby span sub sup time area base head
     link meta source script style title template datalist noscript noembed noframes h7 my-div

@@ -8,7 +8,8 @@ import ../src/places
 import ../src/units
 import ./helpers { expect_whole, pick }
 
-type Limit = Int where 1 <= it <= 30
+// This goes beyond the usual `Limit`, so that a word fits along with its punctuation and spaces.
+type WordLimit = Int where 1 <= it <= 30
 
 const spaces =
   "\u{a0} \u{a0} \u{a0} \u{2007} \u{202f} &nbsp; &NonBreakingSpace; &numsp; &#160; &#x202F;"
@@ -42,7 +43,7 @@ fn word(edit rng: random.Rng, choices: Str) -> Text {
 
 fn fits(text: Str, limit: Int) -> Bool { unicode.grapheme_count(text) <= limit }
 
-test "a word that fits gets no marker, whatever space is beside it" (seed: u64, limit: Limit) {
+test "a word that fits gets no marker, whatever space is beside it" (seed: u64, limit: WordLimit) {
   var rng = random.new(seed), text = "", short_words = List<(Int, Int)>()
   for index in 0..=rng.below(8) {
     if rng.below(4) == 0 { text.add(gap(edit rng) + " ") }
@@ -74,7 +75,10 @@ fn cost_alone(token: Str, offsets: [Int]) -> Int {
   )
 }
 
-test "a long word is split as cheaply among other words as it is alone" (seed: u64, limit: Limit) {
+test "a long word is split as cheaply among other words as it is alone" (
+  seed: u64,
+  limit: WordLimit,
+) {
   var rng = random.new(seed)
   tokens =
     "{bare_words} https://example.com/a-b?c=d ann.lee@mail.example.com /usr/my_files/ a.b_c-d"

@@ -3,7 +3,20 @@
 import breakpoints { break_offsets }
 import random
 import ./helpers { Limit, pick }
-import ./samples { expect_marked_by_both, expect_marked_html }
+import ./samples { expect_marked, expect_marked_by_both, expect_marked_html }
+
+test "a quote stays with what it quotes" {
+  (expected, limit) = each(
+    ("'/usr/·local/'", 12),
+    ("‘/usr/·local/’", 12),
+    ("`/usr/·local/`", 12),
+    ("&#39;/usr/·local/&#39;", 20),
+    ("'https://example.com/·docs/'.", 26),
+    (`join("red",·"green")`, 12),
+  )
+
+  expect_marked(expected, limit)
+}
 
 test "a closing quote is followed by a break, and an apostrophe isn't" {
   (expected, limit) = each(
@@ -35,7 +48,7 @@ test "a straight quote stays with what it holds, even if that starts with a dot"
   expect_marked_html("<code>filename.endswith·(&quot;.json&quot;)</code>", 20)
 }
 
-test "so do the quotes of other languages, and Spanish opening marks" {
+test "the quotes of other languages, and Spanish opening marks, stay with what they hold" {
   (expected, limit) = each(
     ("„Speichern“·-Schaltfläche", 16),
     ("‚Speichern‘·-Schaltfläche", 16),
@@ -51,7 +64,7 @@ test "so do the quotes of other languages, and Spanish opening marks" {
   expect_marked_html("<b>&bdquo;Speichern&ldquo;</b>·-Schaltfläche", 16)
 }
 
-test "a quotation with a space in it keeps its quotes too" {
+test "a quotation with a space in it keeps its quotes" {
   (expected, limit) = each(
     (`querySelector·(".menu .item")`, 16),
     (`ValueError·("'name' unset")`, 12),
@@ -117,6 +130,14 @@ fn token_with_quotes(edit rng: random.Rng) -> Text {
   token + (closing else "") + pick(edit rng, ".join(a) -Taste /b ,c ;")
 }
 
+// Writes whole paths and identifiers in the same way: alone, before punctuation, and in a call.
+fn quoted_tokens(edit rng: random.Rng) -> List<Text> {
+  tokens = "a red /usr/local/ max_size www.example.com/a --dry-run 42"
+  var quoted = List<Text>()
+  for _ in 0..=rng.below(3) { quoted.push("⟦{pick(edit rng, tokens)}⟧") }
+  [quoted[0], "{quoted[0]}{pick(edit rng, ". , ):")}", "f(x={quoted.join(",")})"]
+}
+
 fn in_style(token: Str, style: Str) -> Text {
   marks = style.char_list()
   token.replace("⟦", "{marks[0]}").replace("⟧", "{marks[1]}")
@@ -146,8 +167,9 @@ test "no line ends with an opening quote or starts with a closing one" (
 
 test "every style of quotes breaks as English ones do" (seed: u64, limit: Limit) {
   var rng = random.new(seed)
-  token = token_with_quotes(edit rng)
-  english = breaks(in_style(token, "“”"), limit)
-  texts = styles.words().map(style => in_style(token, style))
-  expect texts.filter(text => breaks(text, limit) != english) == []
+  for token in [token_with_quotes(edit rng)] + quoted_tokens(edit rng) {
+    english = breaks(in_style(token, "“”"), limit)
+    texts = styles.words().map(style => in_style(token, style))
+    expect texts.filter(text => breaks(text, limit) != english) == []
+  }
 }

@@ -26,31 +26,6 @@ test "a path whose names fit is only broken after its slashes" (seed: u64) {
   expect_whole(pieces)
 }
 
-// Marks the text with each "«" and "»" written as a quote, and then puts them back.
-fn marked_with_quotes(text: Str, limit: Int, opening: Str, closing: Str) -> Text {
-  written = text.replace("«", opening).replace("»", closing)
-  marked = breakpoints.mark(written, limit, "|").char_list()
-  var original = text, restored = ""
-  for char in marked {
-    restored.push_char(
-      if char == '|' { char } else { original.next_char() else panic("too short") }
-    )
-  }
-
-  restored
-}
-
-test "a token breaks the same whichever quotes it has" (seed: u64, limit: Limit) {
-  var rng = random.new(seed), quoted = List<Text>()
-  for _ in 0..=rng.below(3) {
-    quoted.push("«{pick(edit rng, "a red /usr/local/ max_size www.example.com/a --dry-run 42")}»")
-  }
-
-  text = each("{quoted[0]}{pick(edit rng, ". , ):")}", quoted[0], "f(x={quoted.join(",")})")
-  (opening, closing) = each(("'", "'"), ("\"", "\""), ("`", "`"), ("‘", "’"), ("“", "”"))
-  expect marked_with_quotes(text, limit, opening, closing) == breakpoints.mark(text, limit, "|")
-}
-
 test "a token breaks the same with soft hyphens as with hyphens" (seed: u64, limit: Limit) {
   var rng = random.new(seed), text = ""
   for _ in 0..rng.below(16) {
