@@ -1,15 +1,7 @@
 // Marks a few megabytes of each awkward shape. Anything worse than linear time would never finish.
 
 import breakpoints
-
-const size = 2_000_000
-
-fn check(name: Str, text: Str, limit: Int, marker: Str = "<wbr>") {
-  start = Clock.monotonic()
-  marked = breakpoints.mark(text, limit, marker)
-  Console.print("{name}, limit {limit}: {Clock.monotonic() - start}")
-  if marked.replace(marker, "") != text.replace(marker, "") { panic("the text changed") }
-}
+import ./timed { filled, size }
 
 fn main() {
   shapes = [
@@ -35,12 +27,12 @@ fn main() {
   ]
 
   for (name, piece) in shapes {
-    text = piece.repeat(size / piece.size)
-    for limit in [20, size / 10] { check(name, text, limit) }
+    text = filled(piece)
+    for limit in [20, size / 10] { _ = timed.mark(name, text, limit) }
   }
 
-  check("one unit that's full of markers", "e" + "&#x301;".repeat(size / 7), 20, "&#x301;")
-  check("accents on markers", "&shy;\u{301}".repeat(size / 7), 20, "&shy;")
+  _ = timed.mark("one unit that's full of markers", "e" + "&#x301;".repeat(size / 7), 20, "&#x301;")
+  _ = timed.mark("accents on markers", "&shy;\u{301}".repeat(size / 7), 20, "&shy;")
 
   word = "a".repeat(size)
   if breakpoints.break_offsets(word, 20, "|").size != size / 20 - 1 {

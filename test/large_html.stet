@@ -2,25 +2,15 @@
 // finish.
 
 import breakpoints
-
-const size = 2_000_000
-
-fn check(name: Str, source: Str, limit: Int) {
-  start = Clock.monotonic()
-  marked = breakpoints.mark_html(source, limit, "<wbr>")
-  Console.print("{name}, limit {limit}: {Clock.monotonic() - start}")
-  if marked.replace("<wbr>", "") != source { panic("the HTML changed") }
-}
+import ./timed { filled, size }
 
 // Checks that the elements get no marker, and that the text after them does.
 fn check_skipped(name: Str, nested: Str) {
-  check("nested {name}", nested, 1)
+  _ = timed.mark_html("nested {name}", nested, 1)
   if breakpoints.html_break_offsets(nested + "ab", 1, "<wbr>") != [nested.size + 1] {
     panic("wrong breaks after nested {name}")
   }
 }
-
-fn filled(piece: Str) -> Text { piece.repeat(size / piece.size) }
 
 fn main() {
   shapes = [
@@ -46,11 +36,11 @@ fn main() {
   ]
 
   for (name, piece) in shapes {
-    for limit in [20, size / 100] { check(name, filled(piece), limit) }
+    for limit in [20, size / 100] { _ = timed.mark_html(name, filled(piece), limit) }
   }
 
-  check("attributes", "<a {List.filled_by(size / 8, at => "a{at}").join(" ")}>", 20)
-  check("stray end tags", filled("<svg>") + filled("</math>"), 20)
+  _ = timed.mark_html("attributes", "<a {List.filled_by(size / 8, at => "a{at}").join(" ")}>", 20)
+  _ = timed.mark_html("stray end tags", filled("<svg>") + filled("</math>"), 20)
 
   // The open elements have to be right at any depth.
   for name in ["pre", "template", "svg", "math"] {

@@ -1,18 +1,12 @@
 // Marks a few megabytes with hundreds of names. Anything worse than linear time would never finish.
 
-import breakpoints
+import ./timed { filled, size }
 
-const size = 2_000_000
-
-fn check(shape: Str, piece: Str, limit: Int, names: [Text]) -> Text {
-  text = piece.repeat(size / piece.size)
-  start = Clock.monotonic()
-  marked = breakpoints.mark(text, limit, "<wbr>", names)
-  Console.print("{shape}, limit {limit}: {Clock.monotonic() - start}")
-  if marked.replace("<wbr>", "") != text { panic("the text changed") }
-
-  // None of these texts has any markup.
-  if breakpoints.mark_html(text, limit, "<wbr>", names) != marked { panic("the HTML differs") }
+// None of these texts has any markup, so the two calls have to agree.
+fn marked_by_both(shape: Str, piece: Str, limit: Int, names: [Text]) -> Text {
+  text = filled(piece)
+  marked = timed.mark(shape, text, limit, names: names)
+  if timed.mark_html(shape, text, limit, names) != marked { panic("the HTML differs") }
   marked
 }
 
@@ -26,7 +20,7 @@ fn main() {
   ]
 
   for (shape, piece) in shapes {
-    marked = check(shape, piece, 20, products)
+    marked = marked_by_both(shape, piece, 20, products)
     if marked.count("GitHub7-Pro") != size / piece.size * piece.count("GitHub7-Pro") {
       panic("a name was split")
     }
@@ -35,7 +29,7 @@ fn main() {
   // Every name starts at every letter, and they never all fit together.
   nested: List<Text> = List.filled_by(300, at => "a".repeat(at + 1))
   for limit in [20, size / 10] {
-    if check("nested names", "a", limit, nested).count("<wbr>") != size / limit - 1 {
+    if marked_by_both("nested names", "a", limit, nested).count("<wbr>") != size / limit - 1 {
       panic("wrong number of breaks")
     }
   }
