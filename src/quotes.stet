@@ -1,4 +1,4 @@
-// Guesses whether each quote opens or closes. README.md gives the rule, and where it can be wrong.
+// Guesses whether each quote opens or closes. NOTES.md gives the rule, and README.md its limits.
 //
 // There are two guesses, for two steps:
 // - `facings_by_pairing` is for scoring the places in a word.
